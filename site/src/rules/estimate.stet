@@ -1,0 +1,72 @@
+// Shares with their margins of error, and whether two of them clearly differ.
+import ./tally { Tally }
+
+// The usual rule of thumb for the smallest sample on which a difference is worth testing.
+pub const least_effective_count = 30
+
+pub table Confidence | percent: Int | z: F64 {
+  loose              | 90           | 1.644854
+  usual              | 95           | 1.959964
+  strict             | 99           | 2.575829
+}
+
+// A share from 0 to 1, and the interval in which the true share probably lies.
+pub data Estimate { share: F64, low: F64, high: F64 }
+
+// An interval leans toward a half, so the margin is its longer arm, which understates neither.
+pub fn Estimate.margin(self) -> F64 { max(@share - @low, @high - @share) }
+
+// Wilson's interval. Unlike the textbook one, it doesn't shrink to nothing at 0% or 100%.
+pub fn interval(share: F64, size: F64, confidence: Confidence) -> Estimate {
+  pull = confidence.z * confidence.z / size
+  middle = (share + pull / 2.0) / (1.0 + pull)
+  arm = (pull * share * (1.0 - share) + pull * pull / 4.0).sqrt() / (1.0 + pull)
+
+  // At 0% and 100%, rounding could otherwise leave an end just on the wrong side.
+  Estimate { share, low: (middle - arm).clamp(0.0, share), high: (middle + arm).clamp(share, 1.0) }
+}
+
+// The people who chose an answer, out of the people in its base.
+pub data Proportion { part: Tally, base: Tally }
+
+pub fn Proportion.estimate(self, confidence: Confidence) -> Estimate? {
+  claim (result is none) == (@base.count == 0)
+
+  if @base.count == 0 { return none }
+  interval(F64(@part.weight) / F64(@base.weight), @base.effective_size(), confidence)
+}
+
+pub fn Proportion.unweighted_share(self) -> F64? {
+  if @base.count == 0 { return none }
+  F64(@part.count) / F64(@base.count)
+}
+
+pub table Verdict | is_marked: Bool | label: Str {
+  higher          | true            | "Clearly higher"
+  lower           | true            | "Clearly lower"
+  unclear         | false           | "No clear difference"
+  too_few         | false           | "Too few to compare"
+}
+
+pub fn is_large_enough(base: Tally) -> Bool { base.effective_count() >= least_effective_count }
+
+// Newcombe's test, which asks whether the gap is wider than the two arms that face each other,
+// combined as independent errors are. The two bases must have nobody in common.
+pub fn compare(group: Proportion, others: Proportion, confidence: Confidence) -> Verdict {
+  claim (result == :too_few)
+    == (group.base.effective_count() < 30 or others.base.effective_count() < 30)
+
+  // No choice of weights can get a mark out of a handful of people.
+  claim if result.is_marked { group.base.count >= 30 and others.base.count >= 30 }
+
+  ours = group.estimate(confidence) else return :too_few
+  theirs = others.estimate(confidence) else return :too_few
+  if not (is_large_enough(group.base) and is_large_enough(others.base)) { return :too_few }
+  if is_clearly_above(ours, theirs) { return :higher }
+  if is_clearly_above(theirs, ours) { return :lower }
+  :unclear
+}
+
+fn is_clearly_above(upper: Estimate, lower: Estimate) -> Bool {
+  upper.share - lower.share > (upper.share - upper.low).hypot(lower.high - lower.share)
+}
