@@ -1,0 +1,97 @@
+// The figures for one question, for the people in a cut and for everyone else.
+import ./cut { Cut }
+import ./estimate { Confidence, Proportion, Verdict, compare }
+import ./person { Person }
+import ./questionnaire { Answer, Question }
+import ./tally { Tally, tally }
+
+pub type Row {
+  pub readonly answer: Answer,
+  pub readonly group: Proportion,
+  pub readonly others: Proportion,
+  pub readonly verdict: Verdict,
+}
+  claim if @verdict.is_marked {
+    @group.base.effective_count() >= 30 and @others.base.effective_count() >= 30
+  }
+
+// What became of each person in a group. Only those who answered are in the question's base.
+pub data Response { base: Tally, skipped: Int, not_asked: Int }
+
+pub fn Response.people(self) -> Int { @base.count + @skipped + @not_asked }
+
+pub data Summary {
+  key question: Question,
+  cut: Cut,
+  group: Response,
+  others: Response,
+  rows: List<Row>,
+}
+
+spec fn adds_up(total: Tally, people: [Person]) -> Bool {
+  total.count == people.size
+    and total.weight == people.sum(person => person.weight)
+    and total.squares == people.sum(person => person.weight * person.weight)
+}
+
+spec fn answerers(people: [Person], question: Question) -> [Person] {
+  people.filter(person => person.outcome(question) == :answered)
+}
+
+spec fn is_proportion_of(found: Proportion, people: [Person], answer: Answer) -> Bool {
+  adds_up(found.part, people.filter(person => person.chose(answer)))
+    and adds_up(found.base, answerers(people, answer.question))
+}
+
+fn response(people: [Person], question: Question) -> Response {
+  claim adds_up(result.base, answerers(people, question))
+  claim result.base.count + result.skipped == people.count(person => person.was_asked(question))
+  claim result.base.count + result.skipped + result.not_asked == people.size
+
+  Response {
+    base: tally(people, person => person.outcome(question) == :answered),
+    skipped: people.count(person => person.outcome(question) == :skipped),
+    not_asked: people.count(person => person.outcome(question) == :not_asked),
+  }
+}
+
+// The base is people and not ticks, even if a question takes several answers.
+fn proportion(people: [Person], answer: Answer, base: Tally) -> Proportion {
+  proved require adds_up(base, answerers(people, answer.question))
+  claim is_proportion_of(result, people, answer)
+  claim result.base == base
+
+  // No answer can come out at more than 100%.
+  claim result.part.count <= base.count and result.part.weight <= base.weight
+
+  Proportion { part: tally(people, person => person.chose(answer)), base }
+}
+
+// A question isn't cut by its own answers, since that would only show 100% for the one clicked.
+pub fn summarize(
+  people: [Person],
+  clicked: Cut,
+  question: Question,
+  confidence: Confidence,
+) -> Summary {
+  spec inside = people.filter(person => clicked.without(question).includes(person))
+  spec outside = people.filter(person => not clicked.without(question).includes(person))
+  claim adds_up(result.group.base, answerers(inside, question))
+  claim adds_up(result.others.base, answerers(outside, question))
+  claim every row in result.rows {
+    is_proportion_of(row.group, inside, row.answer)
+      and is_proportion_of(row.others, outside, row.answer)
+  }
+
+  cut = clicked.without(question)
+  split = cut.split(people)
+  group = response(split.group, question)
+  others = response(split.others, question)
+  rows = question.answers().map(answer => {
+    ours = proportion(split.group, answer, group.base)
+    theirs = proportion(split.others, answer, others.base)
+    Row { answer, group: ours, others: theirs, verdict: compare(ours, theirs, confidence) }
+  })
+
+  Summary { question, cut, group, others, rows }
+}

@@ -1,0 +1,51 @@
+import ./samples { alike }
+
+fn shares(summary: Summary) -> List<F64?> {
+  summary.rows.map(row => row.group.estimate(:usual)?.share)
+}
+
+test "people who skipped or were never asked stay out of the base" {
+  people = alike(1, [:by_app, :very_easy], weight: 60_000)
+    + alike(2, [:by_app, :very_hard])
+    + alike(4, [:by_app])
+    + alike(8, [:by_phone])
+    + alike(16, [:by_phone, :very_hard])
+  summary = summarize(people, Cut {}, :app, :usual)
+  expect (summary.group.base.count, summary.group.skipped, summary.group.not_asked) == (3, 4, 24)
+  expect shares(summary) == [0.75, 0.0, 0.0, 0.25]
+  expect summary.rows.map(row => row.group.part.count) == [1, 0, 0, 2]
+}
+
+test "with several answers each, the base is people and not ticks" {
+  people = alike(3, [:action, :comedy, :drama]) + alike(1, [:action]) + alike(5, [])
+  expect shares(summarize(people, Cut {}, :films, :usual)) == [1.0, 0.75, 0.75, 0.0, 0.0, 0.0]
+}
+
+test "a question is cut by the other questions, and not by its own answers" {
+  people = alike(1, [:north, :good]) + alike(3, [:north, :poor]) + alike(9, [:coast, :good])
+  summary = summarize(people, Cut { answers: [:north, :good] }, :rating, :usual)
+  expect shares(summary) == [0.0, 0.25, 0.0, 0.75]
+  expect summary.others.base.count == 9
+}
+
+test "a group is compared with everyone else, and not with a total that includes it" {
+  // The group's 50% is close to the total's 48%, and far from the others' 20%.
+  people = alike(300, [:north, :good])
+    + alike(300, [:north, :poor])
+    + alike(8, [:coast, :good])
+    + alike(32, [:coast, :poor])
+  summary = summarize(people, Cut { answers: [:north] }, :rating, :usual)
+  expect summary.rows.map(row => row.verdict) == [:unclear, :higher, :unclear, :lower]
+}
+
+test "a large group gets no mark on a question that few of them were asked" {
+  people = alike(500, [:north, :by_phone])
+    + alike(29, [:north, :by_app, :very_hard])
+    + alike(500, [:coast, :by_app, :very_easy])
+  summary = summarize(people, Cut { answers: [:north] }, :app, :usual)
+  expect summary.rows.all(row => row.verdict == :too_few)
+}
+
+test "an empty base has no shares, rather than shares of zero" {
+  expect shares(summarize(alike(5, [:by_phone]), Cut {}, :app, :usual)).all(share => share is none)
+}
