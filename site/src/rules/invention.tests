@@ -1,0 +1,46 @@
+import ./cut { Cut }
+import ./raking { rake }
+import ./summary { summarize }
+
+test "every form is filled in as the questionnaire allows" {
+  for person in survey() {
+    expect person.ticks.all(answer => person.chose(answer))
+    expect weighting_questions.all(question => person.outcome(question) == :answered)
+    for question in Question.all {
+      expect question.kind == :several_answers or person.answers_to(question).size <= 1
+    }
+  }
+}
+
+test "far too many older customers answered" {
+  // They are 19% of customers, which would be 228 of 1,200.
+  expect survey().count(person => person.chose(:from_60)) > 2 * 228
+}
+
+fn true_share_of_buyers() -> F64 {
+  var rng = random.new(0)
+  customers = List.filled_by(20_000, id => fill_in_form(invite(id, edit rng), edit rng))
+  answered = customers.count(customer => customer.outcome(:pass) == :answered)
+  F64(customers.count(customer => customer.chose(:would_buy))) / F64(answered)
+}
+
+fn margin_covers(truth: F64, people: [Person]) -> Bool {
+  buyers = summarize(people, Cut {}, :pass, :usual).rows[0].group
+  buyers.estimate(:usual) is some(found) and found.low <= truth <= found.high
+}
+
+// Since the customers are invented, the right answer is known, and the whole method can be checked.
+test "over 100 surveys, weighted margins cover the truth, and unweighted ones hardly ever do" {
+  set_time_limit(120s)
+  truth = true_share_of_buyers()
+  var weighted_hits = 0, unweighted_hits = 0
+  for seed in 1..=100 {
+    people = invent_respondents(500, seed)
+    raking = rake(people, customer_records) else panic("it can be raked")
+    if margin_covers(truth, raking.people) { weighted_hits += 1 }
+    if margin_covers(truth, people) { unweighted_hits += 1 }
+  }
+
+  expect weighted_hits >= 92
+  expect unweighted_hits <= 5
+}
