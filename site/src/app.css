@@ -1,0 +1,14 @@
+.frame { max-width: 100rem; margin-inline: auto; padding-inline: clamp(0.75rem, 2.5vw, 2rem) }
+
+.masthead {
+  padding-block: 1.5rem 1.25rem;
+  background: radial-gradient(40rem 14rem at 88% 0, #f0b13c38, transparent), #10343a;
+  color: #f8f3e8;
+}
+
+.masthead .eyebrow { color: #f5c569 }
+.masthead h1 { margin-block: 0.2rem 0.35rem; font-size: clamp(1.7rem, 4vw, 2.4rem); line-height: 1.1 }
+.lede { color: #cfe0df; font-size: 0.95rem }
+.lede strong { color: #fff }
+
+main { padding: 0 0 3rem }

@@ -1,0 +1,15 @@
+// How figures are written on the page.
+
+// Only nobody is 0%, and only everybody is 100%.
+pub fn percent(share: F64) -> Text {
+  if 0.0 < share < 0.005 { return "<1%" }
+  if 0.995 <= share < 1.0 { return ">99%" }
+  "{(share * 100.0).round().to_fixed(0)}%"
+}
+
+pub fn margin(share: F64) -> Text { "±{(share * 100.0).to_fixed(1)}" }
+
+expect [0.0, 0.004, 0.005, 0.125, 0.996, 1.0].map(percent)
+  == ["0%", "<1%", "1%", "13%", ">99%", "100%"]
+
+expect margin(0.0349) == "±3.5"

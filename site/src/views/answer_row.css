@@ -1,0 +1,25 @@
+.answer {
+  display: grid;
+  grid-template-columns: minmax(0, 1fr) var(--figure-columns);
+  gap: 0.2rem 0;
+  align-items: baseline;
+  width: 100%;
+  padding: 0.3rem 0.5rem 0.45rem;
+  border-radius: 8px;
+  font-variant-numeric: tabular-nums;
+  text-align: end;
+}
+
+.label { text-align: start }
+.share { font-weight: 700 }
+.margin, .count { color: var(--muted-foreground); font-size: 0.8rem }
+
+.track { position: relative; grid-column: 1 / -1; height: 11px; border-radius: 3px; background: var(--track) }
+.track > span { position: absolute; transition: left 0.4s, width 0.4s, background-color 0.2s }
+.bar { inset-block: 0; left: 0; border-radius: 3px; background: var(--bar) }
+
+.whisker {
+  inset-block: 2px;
+  border-inline: 1px solid var(--foreground);
+  background: linear-gradient(var(--foreground) 0 0) center / 100% 1px no-repeat;
+}

@@ -1,0 +1,41 @@
+.question {
+  --figure-columns: 2.7rem 2.9rem 3rem;
+  display: flex;
+  flex-direction: column;
+  gap: 0.25rem;
+}
+
+header { display: grid; gap: 0.15rem }
+
+.column-names {
+  display: grid;
+  grid-template-columns: minmax(0, 1fr) var(--figure-columns);
+  margin-top: 0.5rem;
+  font-size: 0.72rem;
+  text-align: end;
+}
+
+.answers { display: grid; margin-inline: -0.5rem }
+
+footer { margin-top: auto; padding-top: 0.6rem }
+
+.base-strip { display: flex; height: 4px; overflow: hidden; border-radius: 2px }
+.base-strip span { transition: flex-grow 0.4s }
+
+.base {
+  display: flex;
+  flex-wrap: wrap;
+  gap: 0 0.6rem;
+  margin: 0.4rem 0 0;
+  padding: 0;
+  font-size: 0.74rem;
+  list-style: none;
+}
+
+.base li { margin: 0 }
+.base strong { color: var(--foreground); font-weight: 500 }
+.base i { display: inline-block; width: 0.5rem; height: 0.5rem; margin-inline-end: 0.25rem; border-radius: 2px }
+
+.answered { background: light-dark(#8a847b, #a39d94) }
+.skipped { background: light-dark(#e2a58c, #9c624a) }
+.not-asked { background: light-dark(#e2ddd3, #45413d) }

@@ -1,0 +1,64 @@
+// One question: who was asked it, what they said, and the base that the shares are taken from.
+import ../rules/questionnaire { Question, gate }
+import ../rules/summary { Response, Summary }
+import ./answer_row { AnswerRow }
+
+pub view QuestionCard(summary: Summary) {
+  question = summary.question
+
+  <section class="panel question" id="question-{question.name}">
+    <header>
+      <p class="eyebrow">"Q{Int(question) + 1} · {question.topic}"</p>
+      <h2>{question.wording}</h2>
+      <p class="note instructions">{instructions(question)}</p>
+    </header>
+    <div class="note column-names" aria-hidden="true">
+      <span></span>
+      <span>"Share"</span>
+      <span>"Margin"</span>
+      <span>"People"</span>
+    </div>
+    <div class="answers">
+      for row in summary.rows key row.answer { <AnswerRow row={row}/> }
+    </div>
+    <Base response={summary.group}/>
+  </section>
+}
+
+fn instructions(question: Question) -> Text {
+  audience = match gate(question) {
+    some(answer) => "Asked only after “{answer.label}” in Q{Int(answer.question) + 1}."
+    none => "Asked of everyone."
+  }
+
+  if question.kind == :one_answer {
+    audience
+  } else {
+    "{audience} Several answers, so the total can pass 100%."
+  }
+}
+
+view Base(response: Response) {
+  base = response.base
+
+  <footer>
+    <div class="base-strip" aria-hidden="true">
+      <span class="answered" style.flex-grow={base.count}></span>
+      <span class="skipped" style.flex-grow={response.skipped}></span>
+      <span class="not-asked" style.flex-grow={response.not_asked}></span>
+    </div>
+    <ul class="note base">
+      <li>
+        <i class="answered"></i>
+        <strong>"Base: {base.count.with_commas()} answered"</strong>
+        " (effective {base.effective_count().with_commas()})"
+      </li>
+      if response.skipped > 0 {
+        <li><i class="skipped"></i>"{response.skipped.with_commas()} skipped"</li>
+      }
+      if response.not_asked > 0 {
+        <li><i class="not-asked"></i>"{response.not_asked.with_commas()} not asked"</li>
+      }
+    </ul>
+  </footer>
+}
