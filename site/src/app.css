@@ -11,4 +11,12 @@
 .lede { color: #cfe0df; font-size: 0.95rem }
 .lede strong { color: #fff }
 
-main { padding: 0 0 3rem }
+.pinned {
+  position: sticky;
+  top: 0;
+  z-index: 5;
+  border-bottom: 1px solid var(--border);
+  background: var(--card);
+}
+
+main { padding: 1rem 0 3rem }

@@ -1,3 +1,4 @@
+import ./views/cut_bar { CutBar }
 import ./views/results { Results }
 
 view Page() {
@@ -12,5 +13,6 @@ view Page() {
       </p>
     </div>
   </header>
+  <div class="pinned"><div class="frame"><CutBar/></div></div>
   <main><div class="frame"><Results/></div></main>
 }

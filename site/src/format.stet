@@ -1,4 +1,5 @@
 // How figures are written on the page.
+import ./rules/estimate { Verdict }
 
 // Only nobody is 0%, and only everybody is 100%.
 pub fn percent(share: F64) -> Text {
@@ -8,6 +9,16 @@ pub fn percent(share: F64) -> Text {
 }
 
 pub fn margin(share: F64) -> Text { "±{(share * 100.0).to_fixed(1)}" }
+
+pub fn people(count: Int) -> Text {
+  if count == 1 { "1 person" } else { "{count.with_commas()} people" }
+}
+
+pub table arrow(verdict: Verdict) -> Str {
+  :higher => "▲"
+  :lower  => "▼"
+  else    => ""
+}
 
 expect [0.0, 0.004, 0.005, 0.125, 0.996, 1.0].map(percent)
   == ["0%", "<1%", "1%", "13%", ">99%", "100%"]

@@ -1,8 +1,12 @@
 // Ways for the page tests to read the page. The figures that they expect were worked out from the
 // same 1,200 forms by a separate program.
 import test_tabs { BrowserTab, css }
-import ./rules/questionnaire { Question }
+import ./rules/questionnaire { Answer, Question }
 
 pub fn on_card(tab: BrowserTab, question: Question, part: Str) -> List<Text> {
   tab.texts(css("#question-{question.name} {part}"))
 }
+
+pub fn pick(tab: BrowserTab, answer: Answer) { tab.click(css("#answer-{answer.name}")) }
+
+pub fn headcount(tab: BrowserTab) -> Text { tab.texts(css(".headcount")).join("") }

@@ -1,14 +1,41 @@
 // The page's state, and the figures that follow from it.
+import router
 import ./rules/cut { Cut }
+import ./rules/estimate { Confidence }
 import ./rules/invention
-import ./rules/questionnaire { Question }
+import ./rules/questionnaire { Answer, Question }
 import ./rules/raking { rake }
 import ./rules/summary { summarize }
+import ./rules/tally { tally }
 import ./rules/targets { customer_records }
+import ./settings { Settings }
+
+live chosen = Settings.read(name => router.query(name) else "")
+
+pub live cut = @chosen.cut
+pub live is_weighted = @chosen.is_weighted
+pub live confidence = @chosen.confidence
 
 pub live respondents = invention.survey()
 
+// The whole sample is raked, and the cut has no part in it, so filtering can't change a weight.
 pub live raked = rake(@respondents, customer_records) else panic("these respondents can be raked")
 
-pub live summaries =
-  Question.all.map(question => summarize(@raked.people, Cut {}, question, :usual))
+pub live people = if @is_weighted { @raked.people } else { @respondents }
+
+pub live everyone = tally(@people, _ => true)
+pub live group = tally(@people, person => @cut.includes(person))
+pub live summaries = Question.all.map(question => summarize(@people, @cut, question, @confidence))
+
+// Each change is a step in the browser's history, so Back undoes it.
+fn choose(next: Settings) {
+  if next != @chosen { router.step(next.address()) }
+}
+
+pub fn set_cut(next: Cut) { choose(Settings { ..@chosen, cut: next }) }
+
+pub fn toggle(answer: Answer) { set_cut(@cut.toggled(answer)) }
+
+pub fn set_weighted(is_on: Bool) { choose(Settings { ..@chosen, is_weighted: is_on }) }
+
+pub fn set_confidence(level: Confidence) { choose(Settings { ..@chosen, confidence: level }) }

@@ -1,6 +1,7 @@
 .answer {
+  position: relative;
   display: grid;
-  grid-template-columns: minmax(0, 1fr) var(--figure-columns);
+  grid-template-columns: minmax(0, 1fr) auto var(--figure-columns);
   gap: 0.2rem 0;
   align-items: baseline;
   width: 100%;
@@ -11,6 +12,7 @@
 }
 
 .label { text-align: start }
+.mark { font-size: 0.78rem; font-weight: 600; white-space: nowrap }
 .share { font-weight: 700 }
 .margin, .count { color: var(--muted-foreground); font-size: 0.8rem }
 
@@ -23,3 +25,22 @@
   border-inline: 1px solid var(--foreground);
   background: linear-gradient(var(--foreground) 0 0) center / 100% 1px no-repeat;
 }
+
+.others {
+  top: 1px;
+  width: 9px;
+  height: 9px;
+  border: 1.5px solid var(--foreground);
+  background: var(--card);
+  rotate: 45deg;
+}
+
+.track .others { translate: -50% }
+
+.answer:hover { background: var(--muted) }
+.answer[aria-pressed="true"] { background: var(--picked-soft); box-shadow: inset 0 0 0 1px var(--picked) }
+.answer[aria-pressed="true"] .bar { background: var(--picked) }
+
+.legend { display: flex; flex-wrap: wrap; gap: 0.2rem 1.1rem; margin: 0; padding: 0; list-style: none }
+.legend li { display: flex; gap: 0.35rem; align-items: center; margin: 0 }
+.legend :is(.bar, .whisker) { width: 1.25rem; height: 8px }

@@ -2,26 +2,69 @@
 import ../format
 import ../rules/estimate { Estimate }
 import ../rules/summary { Row }
+import ../survey
 
-pub view AnswerRow(row: Row) {
-  found = row.group.estimate(:usual)
+// A share that `is_fixed` was set by the weighting and not estimated, so it has no margin.
+pub view AnswerRow(row: Row, is_fixed: Bool) {
+  found = row.group.estimate(survey.confidence)
+  others = row.others.estimate(survey.confidence)
 
-  <div class="answer" id="answer-{row.answer.name}">
+  <button
+    class="plain answer"
+    id="answer-{row.answer.name}"
+    aria-pressed={survey.cut.answers.has(row.answer)}
+    on.click={survey.toggle(row.answer)}
+  >
     <span class="label">{row.answer.label}</span>
-    <span class="share">{found.map(it => format.percent(it.share)) else "–"}</span>
-    <span class="margin">{found.map(it => format.margin(it.margin())) else "–"}</span>
-    <span class="count">{row.group.part.count.with_commas()}</span>
-    <span class="track">
-      if found is some(shown) { <Bar found={shown}/> }
+    <span class="mark verdict-{row.verdict.name}">
+      if row.verdict.is_marked and others is some(theirs) {
+        <span role="img" aria-label={row.verdict.label}>{format.arrow(row.verdict)}</span>
+        " vs {format.percent(theirs.share)}"
+      }
     </span>
-  </div>
+    <span class="share">{found.map(it => format.percent(it.share)) else "–"}</span>
+    <span class="margin">
+      if is_fixed { "fixed" } else { {found.map(it => format.margin(it.margin())) else "–"} }
+    </span>
+    <span class="count">{row.group.part.count.with_commas()}</span>
+    <span class="sr-only">" people"</span>
+    <span class="track">
+      if found is some(ours) {
+        <Bar found={ours} others={others} has_whisker={not is_fixed}/>
+      }
+    </span>
+  </button>
 }
 
-view Bar(found: Estimate) {
-  <span class="bar" style.width="{found.share * 100.0}%"></span>
-  <span
-    class="whisker"
-    style.left="{found.low * 100.0}%"
-    style.width="{(found.high - found.low) * 100.0}%"
-  ></span>
+view Bar(found: Estimate, others: Estimate?, has_whisker: Bool) {
+  <span class="bar" style.width="{along(found.share)}%"></span>
+  if has_whisker {
+    <span
+      class="whisker"
+      style.left="{along(found.low)}%"
+      style.width="{along(found.high - found.low)}%"
+    ></span>
+  }
+  if others is some(theirs) {
+    <span class="others" style.left="{along(theirs.share)}%"></span>
+  }
+}
+
+// How far along the track a share lies, as a percentage.
+fn along(share: F64) -> F64 { (share * 100.0).round_to(1) }
+
+pub view Legend() {
+  <ul class="note legend">
+    <li>
+      <span class="bar"></span>
+      if survey.is_weighted { "Weighted share" } else { "Raw share, with no weights" }
+    </li>
+    <li><span class="whisker"></span>"Margin at {survey.confidence.percent}% confidence"</li>
+    <li><span class="others"></span>"Everyone else"</li>
+    <li>
+      <span class="verdict-higher">"▲"</span><span class="verdict-lower">"▼"</span>
+      "Clearly different from them"
+    </li>
+    <li>"People are always counted unweighted"</li>
+  </ul>
 }

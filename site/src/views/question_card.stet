@@ -1,10 +1,14 @@
 // One question: who was asked it, what they said, and the base that the shares are taken from.
 import ../rules/questionnaire { Question, gate }
 import ../rules/summary { Response, Summary }
+import ../rules/targets { weighting_questions }
+import ../survey
 import ./answer_row { AnswerRow }
 
 pub view QuestionCard(summary: Summary) {
   question = summary.question
+  is_fixed =
+    survey.is_weighted and weighting_questions.has(question) and summary.others.people() == 0
 
   <section class="panel question" id="question-{question.name}">
     <header>
@@ -19,7 +23,7 @@ pub view QuestionCard(summary: Summary) {
       <span>"People"</span>
     </div>
     <div class="answers">
-      for row in summary.rows key row.answer { <AnswerRow row={row}/> }
+      for row in summary.rows key row.answer { <AnswerRow row={row} is_fixed={is_fixed}/> }
     </div>
     <Base response={summary.group}/>
   </section>
@@ -31,11 +35,7 @@ fn instructions(question: Question) -> Text {
     none => "Asked of everyone."
   }
 
-  if question.kind == :one_answer {
-    audience
-  } else {
-    "{audience} Several answers, so the total can pass 100%."
-  }
+  if question.kind == :one_answer { audience } else { "{audience} Several answers allowed." }
 }
 
 view Base(response: Response) {

@@ -1,5 +1,5 @@
 import test_tabs { css, open_tab }
-import ../reading { on_card }
+import ../reading { headcount, on_card, pick }
 
 with test_tabs
 
@@ -22,4 +22,45 @@ test "a follow-up's base is only the people who were asked it and answered" {
 test "a question with several answers has shares of people, which pass 100%" {
   tab = open_tab("/")
   expect on_card(tab, :films, ".share") == ["53%", "53%", "46%", "25%", "32%", "18%"]
+}
+
+test "clicking an answer recuts the other questions, and marks the clear differences" {
+  tab = open_tab("/")
+  pick(tab, :under_30)
+  expect on_card(tab, :pass, ".share") == ["64%", "26%", "11%"]
+  expect on_card(tab, :pass, ".margin") == ["±8.7", "±8.3", "±6.6"]
+  expect on_card(tab, :pass, ".count") == ["85", "35", "13"]
+  expect on_card(tab, :pass, ".mark") == ["▲ vs 33%", "", "▼ vs 43%"]
+  expect on_card(tab, :age, ".share") == ["28%", "30%", "23%", "19%"]
+  expect on_card(tab, :age, "[aria-pressed=true] .label") == ["18–29"]
+}
+
+test "the bar, the whisker and everyone else's marker are where the figures put them" {
+  tab = open_tab("/?cut=under_30")
+  expect tab.attribute(css("#answer-would_buy .bar"), "style") == "width: 63.9%;"
+  expect tab.attribute(css("#answer-would_buy .whisker"), "style") == "left: 55.2%; width: 16.5%;"
+  expect tab.attribute(css("#answer-would_buy .others"), "style") == "left: 32.6%;"
+}
+
+test "41 islanders are enough for marks only until their weights are counted" {
+  tab = open_tab("/?cut=islands&weights=off")
+  expect on_card(tab, :pass, ".mark") == ["▼ vs 31%", "", "▲ vs 46%"]
+  tab.click("Weighted")
+  expect headcount(tab) == "41 people effective 28"
+  expect tab.texts(css(".mark")).all(mark => mark.is_empty())
+  expect on_card(tab, :pass, ".count") == ["6", "9", "26"]
+}
+
+test "people who were never asked have counts of zero, and no shares" {
+  tab = open_tab("/?cut=by_phone")
+  expect on_card(tab, :app, ".share") == ["–", "–", "–", "–"]
+  expect on_card(tab, :app, ".count") == ["0", "0", "0", "0"]
+  expect on_card(tab, :app, ".base li") == ["Base: 0 answered (effective 0)", "88 not asked"]
+}
+
+test "only the shares that the weighting sets go without a margin" {
+  tab = open_tab("/")
+  expect tab.count(css(".margin", text: "fixed")) == 9
+  tab.visit(each("/?weights=off", "/?cut=horror"))
+  expect tab.count(css(".margin", text: "fixed")) == 0
 }

@@ -1,0 +1,36 @@
+// Everything that a reader has chosen. It lives in the address, so a link repeats a view exactly.
+import ./rules/cut { Cut }
+import ./rules/estimate { Confidence }
+import ./rules/questionnaire { Answer }
+
+pub data Settings { cut: Cut = Cut {}, is_weighted: Bool = true, confidence: Confidence = :usual }
+
+// Anything that can't be understood is left at its default, since anyone can edit an address.
+pub fn Settings.read(parameter: fn(Str) -> Text) -> Settings {
+  names = parameter("cut")
+  level = parameter("confidence").to_int()
+  Settings {
+    cut: Cut {
+      answers: Answer.all.filter(answer => names.split('.').any(name => name == answer.name)),
+    },
+    is_weighted: parameter("weights") != "off",
+    confidence: Confidence.all.first_where(confidence => confidence.percent == level) else :usual,
+  }
+}
+
+// Defaults are left out, to keep links short.
+fn Settings.parameters(self) -> Map<Text, Text> {
+  var found = Map<Text, Text>()
+  if not @cut.is_everyone() {
+    found["cut"] = @cut.answers.map(answer => answer.name).join(".")
+  }
+
+  if not @is_weighted { found["weights"] = "off" }
+  if @confidence != :usual { found["confidence"] = "{@confidence.percent}" }
+  found
+}
+
+pub fn Settings.address(self) -> Href {
+  query = @parameters().map((name, text) => "{name}={text}").join("&")
+  safe_href("?{query}") else panic("names and numbers need no escaping")
+}

@@ -1,0 +1,35 @@
+.cut-bar {
+  display: grid;
+  grid-template-columns: 13rem minmax(0, 1fr) auto auto;
+  gap: 0.25rem 0.75rem;
+  align-items: center;
+  padding-block: 0.5rem;
+}
+
+.headcount { font-variant-numeric: tabular-nums }
+.headcount strong { margin-inline-end: 0.25rem; font-size: 1.1rem }
+
+.chips {
+  display: flex;
+  gap: 0.4rem;
+  align-items: center;
+  min-height: 2.25rem;
+  padding-inline: 3px;
+  overflow-x: auto;
+  outline: none;
+  scrollbar-width: thin;
+  white-space: nowrap;
+}
+
+.chips button { flex: none; max-width: none }
+.picked { border-color: var(--picked); border-radius: 1rem; background: var(--picked-soft) }
+
+select { width: auto }
+
+@media (width < 50rem) {
+  .cut-bar { grid-template-columns: minmax(0, 1fr) auto }
+  .chips { grid-row: 2 }
+  .segmented { justify-self: end }
+  .headcount, .segmented { grid-row: 1 }
+  select { font-size: 0.8rem }
+}
