@@ -17,7 +17,8 @@ header { display: grid; gap: 0.15rem }
 
 .answers { display: grid; margin-inline: -0.5rem }
 
-footer { margin-top: auto; padding-top: 0.6rem }
+/* A line is kept free for a caveat, so that cards don't jump under the pointer when one appears. */
+.caveats { min-height: 1.4rem; margin-top: auto }
 
 .base-strip { display: flex; height: 4px; overflow: hidden; border-radius: 2px }
 .base-strip span { transition: flex-grow 0.4s }

@@ -1,4 +1,5 @@
 // One question: who was asked it, what they said, and the base that the shares are taken from.
+import ../rules/estimate { is_large_enough, least_effective_count }
 import ../rules/questionnaire { Question, gate }
 import ../rules/summary { Response, Summary }
 import ../rules/targets { weighting_questions }
@@ -25,6 +26,7 @@ pub view QuestionCard(summary: Summary) {
     <div class="answers">
       for row in summary.rows key row.answer { <AnswerRow row={row} is_fixed={is_fixed}/> }
     </div>
+    <Caveats summary={summary}/>
     <Base response={summary.group}/>
   </section>
 }
@@ -36,6 +38,30 @@ fn instructions(question: Question) -> Text {
   }
 
   if question.kind == :one_answer { audience } else { "{audience} Several answers allowed." }
+}
+
+view Caveats(summary: Summary) {
+  <div class="note caveats">
+    if summary.cut != survey.cut {
+      <p class="scope">"Not cut by its own answers. Showing {summary.cut.describe()}."</p>
+    }
+    if shortage(summary) is some(reason) { <p class="warning">{reason}</p> }
+  </div>
+}
+
+// Why the card has no shares or no marks, if it's for want of people.
+fn shortage(summary: Summary) -> Text? {
+  (group, others) = (summary.group, summary.others)
+  if group.people() == 0 { return "Nobody is in this group." }
+  if group.not_asked == group.people() { return "None of these people were asked this." }
+  if group.base.count == 0 { return "Everyone here who was asked this skipped it." }
+  if not is_large_enough(group.base) {
+    return "Effective sample under {least_effective_count}, so nothing is marked."
+  }
+
+  if others.people() == 0 or is_large_enough(others.base) { return none }
+  if others.not_asked == others.people() { return "Nobody else was asked, so nothing is marked." }
+  "Too few others answered, so nothing is marked."
 }
 
 view Base(response: Response) {

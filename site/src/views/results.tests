@@ -64,3 +64,23 @@ test "only the shares that the weighting sets go without a margin" {
   tab.visit(each("/?weights=off", "/?cut=horror"))
   expect tab.count(css(".margin", text: "fixed")) == 0
 }
+
+test "a card says why it has no shares or no marks" {
+  (answers, reason) = each(
+    ("by_phone", "None of these people were asked this."),
+    ("by_app", "Nobody else was asked, so nothing is marked."),
+    ("islands", "Effective sample under 30, so nothing is marked."),
+    ("capital.north.coast.valleys", "Too few others answered, so nothing is marked."),
+    ("under_30.by_phone", "Nobody is in this group."),
+  )
+  expect on_card(open_tab("/?cut={answers}"), :app, ".warning") == [reason]
+}
+
+test "a card whose own answer is picked says who it is showing" {
+  tab = open_tab("/?cut=under_30.north")
+  expect tab.texts(css(".scope")) == [
+    "Not cut by its own answers. Showing Region: North.",
+    "Not cut by its own answers. Showing Age: 18–29.",
+  ]
+  expect on_card(tab, :age, ".base li") == ["Base: 299 answered (effective 210)"]
+}
