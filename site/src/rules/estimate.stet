@@ -26,6 +26,12 @@ pub fn interval(share: F64, size: F64, confidence: Confidence) -> Estimate {
   Estimate { share, low: (middle - arm).clamp(0.0, share), high: (middle + arm).clamp(share, 1.0) }
 }
 
+// The one margin that is usually quoted for a whole sample.
+pub fn margin_at_half(base: Tally, confidence: Confidence) -> F64? {
+  if base.count == 0 { return none }
+  interval(0.5, base.effective_size(), confidence).margin()
+}
+
 // The people who chose an answer, out of the people in its base.
 pub data Proportion { part: Tally, base: Tally }
 

@@ -1,13 +1,17 @@
-// Every question's card.
+// Every question's card, beside a picture of the group that they show.
 import ../survey
 import ./answer_row { Legend }
+import ./group_panel { GroupPanel }
 import ./question_card { QuestionCard }
 
 pub view Results() {
-  <div class="questions">
-    <Legend/>
-    <div class="cards">
-      for summary in survey.summaries { <QuestionCard summary={summary}/> }
+  <div class="results">
+    <aside><GroupPanel/></aside>
+    <div class="questions">
+      <Legend/>
+      <div class="cards">
+        for summary in survey.summaries { <QuestionCard summary={summary}/> }
+      </div>
     </div>
   </div>
 }

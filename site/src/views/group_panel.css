@@ -1,0 +1,6 @@
+.group { --crowd-size: clamp(11rem, 30vh, 17rem); display: grid; gap: 0.75rem }
+
+dl { display: grid; grid-template-columns: repeat(3, 1fr); margin: 0; padding-top: 0.6rem; border-top: 1px solid var(--border) }
+dl div { display: flex; flex-direction: column-reverse; text-align: center }
+dt { margin: 0; font-weight: 400 }
+dd { margin: 0; font: 700 1.4rem/1.2 var(--font-heading) }

@@ -1,0 +1,27 @@
+// Who is in the cut, and how much they count for.
+import ../format
+import ../rules/estimate { margin_at_half }
+import ../survey
+import ./crowd { Crowd }
+
+pub view GroupPanel() {
+  (group, everyone) = (survey.group, survey.everyone)
+
+  <section class="panel group" aria-label="This group">
+    <Crowd people={survey.people} cut={survey.cut}/>
+    <dl>
+      <div>
+        <dt class="note">"of the replies"</dt>
+        <dd>{format.percent(F64(group.count) / F64(everyone.count))}</dd>
+      </div>
+      <div>
+        <dt class="note">"of the weight"</dt>
+        <dd>{format.percent(F64(group.weight) / F64(everyone.weight))}</dd>
+      </div>
+      <div>
+        <dt class="note">"margin at 50%"</dt>
+        <dd>{margin_at_half(group, survey.confidence).map(format.margin) else "–"}</dd>
+      </div>
+    </dl>
+  </section>
+}
