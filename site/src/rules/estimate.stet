@@ -38,8 +38,12 @@ pub data Proportion { part: Tally, base: Tally }
 pub fn Proportion.estimate(self, confidence: Confidence) -> Estimate? {
   claim (result is none) == (@base.count == 0)
 
+  interval(try @share(), @base.effective_size(), confidence)
+}
+
+pub fn Proportion.share(self) -> F64? {
   if @base.count == 0 { return none }
-  interval(F64(@part.weight) / F64(@base.weight), @base.effective_size(), confidence)
+  F64(@part.weight) / F64(@base.weight)
 }
 
 pub fn Proportion.unweighted_share(self) -> F64? {

@@ -1,12 +1,13 @@
 // Every question's card, beside a picture of the group that they show.
 import ../survey
 import ./answer_row { Legend }
+import ./findings_panel { FindingsPanel }
 import ./group_panel { GroupPanel }
 import ./question_card { QuestionCard }
 
 pub view Results() {
   <div class="results">
-    <aside><GroupPanel/></aside>
+    <aside><GroupPanel/><FindingsPanel/></aside>
     <div class="questions">
       <Legend/>
       <div class="cards">

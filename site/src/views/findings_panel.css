@@ -1,0 +1,17 @@
+.findings { display: grid; padding-bottom: 0.75rem; order: 1 }
+h2, p { margin-bottom: 0.5rem }
+
+.finding {
+  display: flex;
+  gap: 0.5rem;
+  align-items: center;
+  justify-content: space-between;
+  padding-block: 0.35rem;
+  border-top: 1px solid var(--border);
+  border-radius: 0;
+  line-height: 1.25;
+}
+
+.finding:hover .label { text-decoration: underline }
+.note { display: block; font-size: 0.72rem }
+.figures { font-variant-numeric: tabular-nums; white-space: nowrap }

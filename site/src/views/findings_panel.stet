@@ -1,0 +1,67 @@
+// What stands out about the group, or else what the weights do to the whole sample.
+import ../format
+import ../rules/estimate { is_large_enough, least_effective_count }
+import ../rules/findings { Finding }
+import ../survey
+
+const most_shown = 5
+
+pub view FindingsPanel() {
+  <section class="panel findings">
+    if survey.cut.is_everyone() { <Shifts/> } else { <Differences/> }
+  </section>
+}
+
+view Shifts() {
+  <h2>"What weighting changes"</h2>
+  if survey.is_weighted {
+    for index, found in findings.shifts(survey.summaries) if index < most_shown {
+      <Line found={found}>
+        <span class="muted">"{format.percent(found.against)} → "</span>
+        <strong>{format.percent(found.share)}</strong>
+      </Line>
+    }
+  } else {
+    <p>"These are the raw replies, in which older customers have far too much say."</p>
+    <button on.click={survey.set_weighted(true)}>"Apply the weights"</button>
+  }
+}
+
+view Differences() {
+  differences = findings.differences(survey.summaries, survey.cut)
+
+  <h2>"How they differ from the rest"</h2>
+  if differences.is_empty() { <p>{why_nothing_differs()}</p> }
+  for index, found in differences if index < most_shown {
+    <Line found={found}>
+      <strong class="verdict-{found.verdict.name}">
+        "{format.arrow(found.verdict)} {format.percent(found.share)}"
+      </strong>
+      <span class="muted">" vs {format.percent(found.against)}"</span>
+    </Line>
+  }
+}
+
+fn why_nothing_differs() -> Text {
+  if survey.group.count == 0 {
+    return "Nobody gave all of these answers. Try taking one away."
+  }
+
+  if survey.group.count == survey.everyone.count {
+    return "That's everyone, so there's nobody to compare them with."
+  }
+
+  if is_large_enough(survey.group) { return "No clear difference can be shown." }
+  "This group has an effective sample of only {survey.group.effective_count()}. "
+    + "It takes {least_effective_count} before a difference is marked."
+}
+
+view Line(found: Finding, children: view()) {
+  <button class="plain finding" on.click={Window.focus("answer-{found.answer.name}")}>
+    <span>
+      <span class="note">{found.answer.question.topic}</span>
+      <span class="label">{found.answer.label}</span>
+    </span>
+    <span class="figures">children()</span>
+  </button>
+}

@@ -1,0 +1,40 @@
+import test_tabs { css, open_tab }
+
+with test_tabs
+
+test "the page opens on what weighting moves most" {
+  tab = open_tab("/?weights=off")
+  expect tab.count(css(".finding")) == 0
+  tab.click("Apply the weights")
+  expect tab.texts(css(".finding .label"))
+    == ["Popcorn", "In the app", "No", "Action", "Turn the sound down"]
+  expect tab.texts(css(".finding .figures"))[..3] == ["39% → 56%", "28% → 42%", "47% → 34%"]
+}
+
+test "a group's widest marked gaps are listed, and lead to their answers" {
+  tab = open_tab("/?cut=horror")
+  expect tab.texts(css(".finding .label"))
+    == ["18–29", "More late shows", "No", "In the app", "Popcorn"]
+  expect tab.texts(css(".finding .figures"))[..3]
+    == ["▲ 51% vs 20%", "▲ 42% vs 12%", "▼ 18% vs 39%"]
+  tab.click(css(".finding", showing: "More late shows"))
+  expect tab.is_focused(css("#answer-late_shows"))
+}
+
+test "a group with nothing marked has a reason in place of findings" {
+  (answers, reason) = each(
+    (
+      "islands",
+      "This group has an effective sample of only 28. It takes 30 before a difference is marked.",
+    ),
+    ("under_30.by_phone", "Nobody gave all of these answers. Try taking one away."),
+    (
+      "under_30.from_30.from_45.from_60",
+      "That's everyone, so there's nobody to compare them with.",
+    ),
+    ("capital.north.coast.valleys", "No clear difference can be shown."),
+  )
+  tab = open_tab("/?cut={answers}")
+  expect tab.texts(css(".findings p")) == [reason]
+  expect tab.count(css(".finding")) == 0
+}
