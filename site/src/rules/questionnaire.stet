@@ -4,7 +4,6 @@ pub type Kind = one_answer | several_answers
 
 pub table Question | topic: Str      | kind: Kind       | wording: Str {
   age              | "Age"           | :one_answer      | "How old are you?"
-  region           | "Region"        | :one_answer      | "Where do you live?"
   pass             | "Monthly pass"  | :one_answer      | "Would you buy a £15 monthly pass?"
   doubts           | "Why no pass"   | :several_answers | "What puts you off the pass?"
   booking          | "Booking"       | :one_answer      | "How did you book your last ticket?"
@@ -14,6 +13,7 @@ pub table Question | topic: Str      | kind: Kind       | wording: Str {
   visits           | "Visits"        | :one_answer      | "How often do you come?"
   rating           | "Last visit"    | :one_answer      | "How was your last visit?"
   wish             | "One change"    | :one_answer      | "What one thing should we change?"
+  region           | "Region"        | :one_answer      | "Where do you live?"
   income           | "Income"        | :one_answer      | "What does your household earn?"
 }
 

@@ -13,7 +13,7 @@ test "each answer has its weighted share, its margin and its exact count" {
 
 test "a follow-up's base is only the people who were asked it and answered" {
   tab = open_tab("/")
-  expect on_card(tab, :app, ".instructions") == ["Asked only after “In the app” in Q5."]
+  expect on_card(tab, :app, ".instructions") == ["Asked only after “In the app” in Q4."]
   expect on_card(tab, :app, ".share") == ["43%", "39%", "14%", "4%"]
   expect on_card(tab, :app, ".base li")
     == ["Base: 321 answered (effective 246)", "9 skipped", "870 not asked"]
