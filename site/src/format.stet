@@ -1,11 +1,21 @@
 // How figures are written on the page.
-import ./rules/estimate { Verdict }
+import ./rules/estimate { Estimate, Verdict }
 
 // Only nobody is 0%, and only everybody is 100%.
 pub fn percent(share: F64) -> Text {
   if 0.0 < share < 0.005 { return "<1%" }
   if 0.995 <= share < 1.0 { return ">99%" }
   "{(share * 100.0).round().to_fixed(0)}%"
+}
+
+pub fn fine_percent(share: F64?) -> Text {
+  known = share else return "–"
+  "{(known * 100.0).to_fixed(1)}%"
+}
+
+pub fn range(found: Estimate?) -> Text {
+  known = found else return "–"
+  "{(known.low * 100.0).to_fixed(1)}–{fine_percent(known.high)}"
 }
 
 pub fn margin(share: F64) -> Text { "±{(share * 100.0).to_fixed(1)}" }

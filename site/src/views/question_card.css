@@ -5,7 +5,8 @@
   gap: 0.25rem;
 }
 
-header { display: grid; gap: 0.15rem }
+header { position: relative; display: grid; gap: 0.2rem }
+header button { position: absolute; top: -0.45rem; right: -0.5rem; color: var(--muted-foreground) }
 
 .column-names {
   display: grid;

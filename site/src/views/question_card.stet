@@ -1,12 +1,16 @@
 // One question: who was asked it, what they said, and the base that the shares are taken from.
+import icons { Icon }
 import ../rules/estimate { is_large_enough, least_effective_count }
 import ../rules/questionnaire { Question, gate }
 import ../rules/summary { Response, Summary }
 import ../rules/targets { weighting_questions }
 import ../survey
 import ./answer_row { AnswerRow }
+import ./figures_dialog { FiguresDialog }
 
 pub view QuestionCard(summary: Summary) {
+  var shows_figures = false
+
   question = summary.question
   is_fixed =
     survey.is_weighted and weighting_questions.has(question) and summary.others.people() == 0
@@ -16,6 +20,13 @@ pub view QuestionCard(summary: Summary) {
       <p class="eyebrow">"Q{Int(question) + 1} · {question.topic}"</p>
       <h2>{question.wording}</h2>
       <p class="note instructions">{instructions(question)}</p>
+      <button
+        class="small ghost"
+        aria-label="Figures for {question.topic}"
+        on.click={@shows_figures = true}
+      >
+        <Icon name={icons.sheet}/>"Figures"
+      </button>
     </header>
     <div class="note column-names" aria-hidden="true">
       <span></span>
@@ -29,6 +40,9 @@ pub view QuestionCard(summary: Summary) {
     <Caveats summary={summary}/>
     <Base response={summary.group}/>
   </section>
+  if @shows_figures {
+    <FiguresDialog summary={summary} is_fixed={is_fixed} on.close={@shows_figures = false}/>
+  }
 }
 
 fn instructions(question: Question) -> Text {

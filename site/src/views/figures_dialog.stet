@@ -1,0 +1,75 @@
+// All the figures behind one question's card, for someone who wants to check them or quote them.
+import fields
+import extra/data_table { column }
+import widgets/dialog
+import ../format
+import ../rules/estimate { Confidence }
+import ../rules/summary { Response, Row, Summary }
+import ../survey
+
+data Line {
+  answer: Text,
+  people: Int,
+  raw: Text,
+  share: Text,
+  range: Text,
+  other_people: Int,
+  others: Text,
+  verdict: Text,
+}
+
+Line is fields.Fields
+
+fn line(row: Row, is_fixed: Bool, confidence: Confidence) -> Line {
+  Line {
+    answer: row.answer.label,
+    people: row.group.part.count,
+    raw: format.fine_percent(row.group.unweighted_share()),
+    share: format.fine_percent(row.group.share()),
+    range: if is_fixed { "fixed" } else { format.range(row.group.estimate(confidence)) },
+    other_people: row.others.part.count,
+    others: format.fine_percent(row.others.share()),
+    verdict: "{format.arrow(row.verdict)} {row.verdict.label}".trim(),
+  }
+}
+
+pub view FiguresDialog(summary: Summary, is_fixed: Bool, on.close) {
+  live is_alone = summary.others.people() == 0
+  live columns = [
+    column("answer", "Answer", sortable: false),
+    figure_column("people", "People"),
+    figure_column("raw", "Raw"),
+    figure_column("share", "Weighted", hidden: not survey.is_weighted),
+    figure_column("range", "{survey.confidence.percent}% interval"),
+    figure_column("other_people", "Other people", hidden: @is_alone),
+    figure_column("others", "Their share", hidden: @is_alone),
+    column("verdict", "This group", sortable: false, hidden: @is_alone),
+  ]
+  live lines = summary.rows.map(row => line(row, is_fixed, survey.confidence))
+  live table = data_table.table(@lines, it => it.answer, @columns)
+
+  <dialog.Dialog class="figures-dialog" aria-label="Figures" on.close={on.close()}>
+    <div class="stack">
+      <div>
+        <p class="eyebrow">{summary.cut.describe()}</p>
+        <h2>{summary.question.wording}</h2>
+      </div>
+      <data_table.Table table={@table} label={summary.question.topic}/>
+      <div class="note bases">
+        <p>"This group: {base_sum(summary.group)}"</p>
+        if not @is_alone { <p>"Everyone else: {base_sum(summary.others)}"</p> }
+      </div>
+      <div class="row"><button class="end" autofocus on.click={on.close()}>"Close"</button></div>
+    </div>
+  </dialog.Dialog>
+}
+
+fn figure_column(field: Str, label: Str, hidden: Bool = false) -> data_table.Column {
+  column(field, label, sortable: false, hidden: hidden, numeric: true)
+}
+
+fn base_sum(response: Response) -> Text {
+  "{format.people(response.people())} − {response.not_asked.with_commas()} not asked"
+    + " − {response.skipped.with_commas()} skipped = a base of {response.base.count.with_commas()},"
+    + " as precise as {response.base.effective_count().with_commas()} of equal weight."
+}
