@@ -1,5 +1,9 @@
+import widgets/tabs
+import ./settings { Section }
+import ./survey
 import ./views/cut_bar { CutBar }
 import ./views/results { Results }
+import ./views/weighting { Weighting }
 
 view Page() {
   <header class="masthead">
@@ -11,8 +15,24 @@ view Page() {
         <strong>"Click any answer"</strong>
         " to see what those people said to every other question."
       </p>
+      <tabs.Tabs
+        id="sections"
+        aria-label="Sections"
+        items={Section.all}
+        selected={survey.section}
+        on.select={survey.show(value)}
+      >
+        view label(section) { {section.label} }
+      </tabs.Tabs>
     </div>
   </header>
-  <div class="pinned"><div class="frame"><CutBar/></div></div>
-  <main><div class="frame"><Results/></div></main>
+  if survey.section is :results { <div class="pinned"><div class="frame"><CutBar/></div></div> }
+  <main>
+    <tabs.Panel id="sections" class="frame">
+      match survey.section {
+        :results => <Results/>
+        :weighting => <Weighting/>
+      }
+    </tabs.Panel>
+  </main>
 }

@@ -3,13 +3,24 @@ import ./rules/cut { Cut }
 import ./rules/estimate { Confidence }
 import ./rules/questionnaire { Answer }
 
-pub data Settings { cut: Cut = Cut {}, is_weighted: Bool = true, confidence: Confidence = :usual }
+pub table Section | label: Str {
+  results         | "Results"
+  weighting       | "Weighting"
+}
+
+pub data Settings {
+  section: Section = :results,
+  cut: Cut = Cut {},
+  is_weighted: Bool = true,
+  confidence: Confidence = :usual,
+}
 
 // Anything that can't be understood is left at its default, since anyone can edit an address.
 pub fn Settings.read(parameter: fn(Str) -> Text) -> Settings {
   names = parameter("cut")
   level = parameter("confidence").to_int()
   Settings {
+    section: Section.from_name(parameter("section")) else :results,
     cut: Cut {
       answers: Answer.all.filter(answer => names.split('.').any(name => name == answer.name)),
     },
@@ -21,6 +32,7 @@ pub fn Settings.read(parameter: fn(Str) -> Text) -> Settings {
 // Defaults are left out, to keep links short.
 fn Settings.parameters(self) -> Map<Text, Text> {
   var found = Map<Text, Text>()
+  if @section != :results { found["section"] = @section.name }
   if not @cut.is_everyone() {
     found["cut"] = @cut.answers.map(answer => answer.name).join(".")
   }

@@ -8,10 +8,11 @@ import ./rules/raking { rake }
 import ./rules/summary { summarize }
 import ./rules/tally { tally }
 import ./rules/targets { customer_records }
-import ./settings { Settings }
+import ./settings { Section, Settings }
 
 live chosen = Settings.read(name => router.query(name) else "")
 
+pub live section = @chosen.section
 pub live cut = @chosen.cut
 pub live is_weighted = @chosen.is_weighted
 pub live confidence = @chosen.confidence
@@ -31,6 +32,8 @@ pub live summaries = Question.all.map(question => summarize(@people, @cut, quest
 fn choose(next: Settings) {
   if next != @chosen { router.step(next.address()) }
 }
+
+pub fn show(next: Section) { choose(Settings { ..@chosen, section: next }) }
 
 pub fn set_cut(next: Cut) { choose(Settings { ..@chosen, cut: next }) }
 

@@ -1,0 +1,43 @@
+import test_tabs { BrowserTab, css, open_tab, wait }
+import ../reading { on_card }
+
+with test_tabs
+
+fn ages(tab: BrowserTab) -> List<Text> { tab.texts(css("#balance-age strong")) }
+
+test "each step matches one question and disturbs the other" {
+  tab = open_tab("/?section=weighting")
+  expect ages(tab) == ["11.42%", "17.50%", "27.00%", "44.08%"]
+  expect tab.attribute(css("#balance-age .balance:last-child .bar"), "style") == "width: 44.08%;"
+  expect tab.attribute(css("#balance-age .balance:last-child .goal"), "style") == "left: 19%;"
+  tab.type("Step", "1")
+  expect (tab.count(css("#balance-age .met")), tab.count(css("#balance-region .met"))) == (4, 0)
+  expect tab.texts(css("#balance-region .reading"))[0] == "27.73% target 34%"
+  tab.type("Step", "2")
+  expect ages(tab) == ["28.99%", "30.99%", "22.06%", "17.96%"]
+  expect tab.is_visible(
+    "Step 2 of 6 scales each region to its target. That nudges the ages out again."
+  )
+}
+
+test "playing runs to the end, and playing again starts over" {
+  tab = open_tab("/?section=weighting")
+  tab.click("Play")
+  wait(20s)
+  expect tab.value("Step") == "6" and tab.count(css(".met")) == 9
+  tab.click("Play")
+  wait(1s)
+  tab.click("Pause")
+  wait(20s)
+  expect tab.value("Step") == "1"
+}
+
+test "moving the slider stops the playing, and a half-played raking doesn't reach the results" {
+  tab = open_tab("/?section=weighting")
+  tab.click("Play")
+  tab.type("Step", "1")
+  wait(20s)
+  expect tab.value("Step") == "1"
+  tab.click("Results")
+  expect on_card(tab, :region, ".share") == ["34%", "24%", "20%", "16%", "6%"]
+}
