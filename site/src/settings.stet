@@ -2,6 +2,7 @@
 import ./rules/cut { Cut }
 import ./rules/estimate { Confidence }
 import ./rules/questionnaire { Answer }
+import ./rules/targets { Targets, customer_records }
 
 pub table Section | label: Str {
   results         | "Results"
@@ -13,12 +14,14 @@ pub data Settings {
   cut: Cut = Cut {},
   is_weighted: Bool = true,
   confidence: Confidence = :usual,
+  targets: Targets = customer_records,
 }
 
 // Anything that can't be understood is left at its default, since anyone can edit an address.
 pub fn Settings.read(parameter: fn(Str) -> Text) -> Settings {
   names = parameter("cut")
   level = parameter("confidence").to_int()
+  percents = parameter("targets").split('.').list().filter_map(part => part.to_int())
   Settings {
     section: Section.from_name(parameter("section")) else :results,
     cut: Cut {
@@ -26,6 +29,7 @@ pub fn Settings.read(parameter: fn(Str) -> Text) -> Settings {
     },
     is_weighted: parameter("weights") != "off",
     confidence: Confidence.all.first_where(confidence => confidence.percent == level) else :usual,
+    targets: Targets.from_percents(percents) else customer_records,
   }
 }
 
@@ -39,6 +43,10 @@ fn Settings.parameters(self) -> Map<Text, Text> {
 
   if not @is_weighted { found["weights"] = "off" }
   if @confidence != :usual { found["confidence"] = "{@confidence.percent}" }
+  if @targets != customer_records {
+    found["targets"] = @targets.percents().map(percent => "{percent}").join(".")
+  }
+
   found
 }
 

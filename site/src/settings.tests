@@ -1,4 +1,14 @@
-test "settings are read back from their own parameters" (settings: Settings) {
+test "settings are read back from their own parameters" (
+  section: Section,
+  cut: Cut,
+  is_weighted: Bool,
+  confidence: Confidence,
+  first: targets.Percent,
+) {
+  // The targets are built here, since random ones hardly ever add up.
+  targets = Targets.from_percents([first, 98 - first, 1, 1, 1, 1, 1, 97 - first, first])
+    else customer_records
+  settings = Settings { section, cut, is_weighted, confidence, targets }
   parameters = settings.parameters()
   in_order = Cut { answers: Answer.all.filter(answer => settings.cut.answers.has(answer)) }
   expect Settings.read(name => parameters.get(name) else "")

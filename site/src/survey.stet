@@ -7,7 +7,7 @@ import ./rules/questionnaire { Answer, Question }
 import ./rules/raking { rake }
 import ./rules/summary { summarize }
 import ./rules/tally { tally }
-import ./rules/targets { customer_records }
+import ./rules/targets { Targets }
 import ./settings { Section, Settings }
 
 live chosen = Settings.read(name => router.query(name) else "")
@@ -16,11 +16,13 @@ pub live section = @chosen.section
 pub live cut = @chosen.cut
 pub live is_weighted = @chosen.is_weighted
 pub live confidence = @chosen.confidence
+pub live targets = @chosen.targets
 
 pub live respondents = invention.survey()
 
 // The whole sample is raked, and the cut has no part in it, so filtering can't change a weight.
-pub live raked = rake(@respondents, customer_records) else panic("these respondents can be raked")
+pub live raked = rake(@respondents, @targets)
+  else panic("every age replied from every region, so any targets can be met")
 
 pub live people = if @is_weighted { @raked.people } else { @respondents }
 
@@ -40,5 +42,7 @@ pub fn set_cut(next: Cut) { choose(Settings { ..@chosen, cut: next }) }
 pub fn toggle(answer: Answer) { set_cut(@cut.toggled(answer)) }
 
 pub fn set_weighted(is_on: Bool) { choose(Settings { ..@chosen, is_weighted: is_on }) }
+
+pub fn set_targets(next: Targets) { choose(Settings { ..@chosen, targets: next }) }
 
 pub fn set_confidence(level: Confidence) { choose(Settings { ..@chosen, confidence: level }) }

@@ -1,6 +1,7 @@
 import ./cut { Cut }
 import ./raking { rake }
 import ./summary { summarize }
+import ./targets { Targets }
 
 test "every form is filled in as the questionnaire allows" {
   for person in survey() {
@@ -43,4 +44,15 @@ test "over 100 surveys, weighted margins cover the truth, and unweighted ones ha
 
   expect weighted_hits >= 92
   expect unweighted_hits <= 5
+}
+
+// Shares of at least 1% each, with all that's left over given to one of them.
+fn lopsided(count: Size, largest: Int) -> List<Int> {
+  List.filled_by(count, index => if index == largest { 101 - count } else { 1 })
+}
+
+test "the survey can be raked even to the most lopsided targets that a reader can enter" {
+  percents = lopsided(4, each(0..4)) + lopsided(5, each(0..5))
+  extreme = Targets.from_percents(percents) else panic("they add up")
+  expect rake(survey(), extreme) is some(raking) and raking.steps.size <= 10
 }

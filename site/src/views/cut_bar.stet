@@ -3,6 +3,7 @@ import icons { Icon }
 import ../format
 import ../rules/cut { Cut }
 import ../rules/estimate { Confidence }
+import ../rules/targets { customer_records }
 import ../survey
 
 pub view CutBar() {
@@ -34,6 +35,11 @@ pub view CutBar() {
 
 view Chips() {
   <div class="chips" tabindex="-1">
+    if survey.is_weighted and survey.targets != customer_records {
+      <button class="small" on.click={survey.show(:weighting)}>
+        <Icon name={icons.scale}/>"Custom targets"
+      </button>
+    }
     if survey.cut.is_everyone() { <span class="muted">"Everyone who replied"</span> }
     for question in survey.cut.questions() {
       part = survey.cut.describe_part(question)

@@ -1,8 +1,16 @@
 // Where the weights come from, and what they cost.
-import ../rules/targets { customer_records }
 import ../survey
 import ./replay { Replay }
+import ./targets_form { TargetsForm }
 
 pub view Weighting() {
-  <Replay respondents={survey.respondents} raking={survey.raked} targets={customer_records}/>
+  <div class="weighting">
+    <Replay
+      key={survey.targets.percents()}
+      respondents={survey.respondents}
+      raking={survey.raked}
+      targets={survey.targets}
+    />
+    <div class="pair"><TargetsForm/></div>
+  </div>
 }
