@@ -1,9 +1,11 @@
+import ./rules/targets { Percent }
+
 test "settings are read back from their own parameters" (
   section: Section,
   cut: Cut,
   is_weighted: Bool,
   confidence: Confidence,
-  first: targets.Percent,
+  first: Percent,
 ) {
   // The targets are built here, since random ones hardly ever add up.
   targets = Targets.from_percents([first, 98 - first, 1, 1, 1, 1, 1, 97 - first, first])

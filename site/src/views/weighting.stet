@@ -2,6 +2,7 @@
 import ../survey
 import ./replay { Replay }
 import ./targets_form { TargetsForm }
+import ./weights_panel { WeightsPanel }
 
 pub view Weighting() {
   <div class="weighting">
@@ -11,6 +12,6 @@ pub view Weighting() {
       raking={survey.raked}
       targets={survey.targets}
     />
-    <div class="pair"><TargetsForm/></div>
+    <div class="pair"><TargetsForm/><WeightsPanel/></div>
   </div>
 }
