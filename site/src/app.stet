@@ -2,6 +2,7 @@ import widgets/tabs
 import ./settings { Section }
 import ./survey
 import ./views/cut_bar { CutBar }
+import ./views/respondents { Respondents }
 import ./views/results { Results }
 import ./views/weighting { Weighting }
 
@@ -26,12 +27,15 @@ view Page() {
       </tabs.Tabs>
     </div>
   </header>
-  if survey.section is :results { <div class="pinned"><div class="frame"><CutBar/></div></div> }
+  if survey.section is :results | :respondents {
+    <div class="pinned"><div class="frame"><CutBar/></div></div>
+  }
   <main>
     <tabs.Panel id="sections" class="frame">
       match survey.section {
         :results => <Results/>
         :weighting => <Weighting/>
+        :respondents => <Respondents/>
       }
     </tabs.Panel>
   </main>

@@ -1,5 +1,7 @@
 // How figures are written on the page.
 import ./rules/estimate { Estimate, Verdict }
+import ./rules/person { Person, in_people }
+import ./rules/questionnaire { Question }
 
 // Only nobody is 0%, and only everybody is 100%.
 pub fn percent(share: F64) -> Text {
@@ -22,6 +24,19 @@ pub fn margin(share: F64) -> Text { "±{(share * 100.0).to_fixed(1)}" }
 
 pub fn people(count: Int) -> Text {
   if count == 1 { "1 person" } else { "{count.with_commas()} people" }
+}
+
+pub fn weight(units: Int) -> Text { in_people(units).to_fixed(4) }
+
+pub const skipped = "Skipped"
+pub const not_asked = "Not asked"
+
+pub fn reply(person: Person, question: Question) -> Text {
+  match person.outcome(question) {
+    :answered => person.answers_to(question).map(answer => answer.label).join(", ")
+    :skipped => skipped
+    :not_asked => not_asked
+  }
 }
 
 pub table arrow(verdict: Verdict) -> Str {

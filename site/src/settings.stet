@@ -7,6 +7,7 @@ import ./rules/targets { Targets, customer_records }
 pub table Section | label: Str {
   results         | "Results"
   weighting       | "Weighting"
+  respondents     | "Respondents"
 }
 
 pub data Settings {

@@ -27,7 +27,8 @@ pub live raked = rake(@respondents, @targets)
 pub live people = if @is_weighted { @raked.people } else { @respondents }
 
 pub live everyone = tally(@people, _ => true)
-pub live group = tally(@people, person => @cut.includes(person))
+pub live members = @cut.split(@people).group
+pub live group = tally(@members, _ => true)
 pub live summaries = Question.all.map(question => summarize(@people, @cut, question, @confidence))
 
 // Each change is a step in the browser's history, so Back undoes it.
