@@ -1,10 +1,13 @@
 // The people in the cut, one by one, each with their weight and their form.
+import browser
 import fields
+import icons { Icon }
 import extra/data_table { DataTable, column }
 import widgets/dialog
 import ../format
 import ../rules/person { Person }
 import ../rules/questionnaire { Question }
+import ../spreadsheet { respondents_csv }
 import ../survey
 
 data Line {
@@ -61,11 +64,20 @@ pub view Respondents() {
           </span>
         }
       }
+      view buttons() {
+        <button disabled={survey.members.is_empty()} on.click={download()}>
+          <Icon name={icons.download}/>"Download {format.people(survey.members.size)}"
+        </button>
+      }
     </DataTable>
   </section>
   if survey.people.first_where(person => person.id == @opened_id) is some(person) {
     <FilledForm person={person} on.close={@opened_id = none}/>
   }
+}
+
+fn download() {
+  Files.download(File([respondents_csv(survey.members)], "respondents.csv"))
 }
 
 view FilledForm(person: Person, on.close) {
