@@ -2,6 +2,7 @@ import widgets/tabs
 import ./settings { Section }
 import ./survey
 import ./views/cut_bar { CutBar }
+import ./views/method { Method }
 import ./views/respondents { Respondents }
 import ./views/results { Results }
 import ./views/weighting { Weighting }
@@ -36,6 +37,7 @@ view Page() {
         :results => <Results/>
         :weighting => <Weighting/>
         :respondents => <Respondents/>
+        :method => <Method/>
       }
     </tabs.Panel>
   </main>

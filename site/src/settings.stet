@@ -8,6 +8,7 @@ pub table Section | label: Str {
   results         | "Results"
   weighting       | "Weighting"
   respondents     | "Respondents"
+  method          | "Method"
 }
 
 pub data Settings {

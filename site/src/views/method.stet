@@ -1,0 +1,72 @@
+// How the figures are made, with an example of each point to try.
+import icons { Icon }
+import ../rules/cut { Cut }
+import ../rules/estimate { least_effective_count }
+import ../settings { Settings }
+
+pub view Method() {
+  <div class="topics">
+    <Topic
+      title="Weights"
+      invitation="See the raw replies"
+      example={Settings { is_weighted: false }}
+    >
+      "Raking scales everyone's weight until the ages match the known shares, then the regions, and "
+      "repeats until both do. It's done on the whole sample, so a cut never changes a weight. It "
+      "can't correct for any other way in which those who replied differ from those who didn't."
+    </Topic>
+    <Topic
+      title="Cuts"
+      invitation="See horror fans under 45"
+      example={Settings { cut: Cut { answers: [:under_30, :from_30, :horror] } }}
+    >
+      "Two answers to one question mean either, and answers to different questions mean both. A "
+      "question isn't cut by its own answers. “Everyone else” is every respondent outside the group, "
+      "even one who skipped the question that you clicked, or was never asked it."
+    </Topic>
+    <Topic
+      title="Bases"
+      invitation="See how few over-60s rated the app"
+      example={Settings { cut: Cut { answers: [:from_60] } }}
+    >
+      "A share is out of the people who answered the question. Those who skipped it, and those who "
+      "were never asked, are counted beneath it and left out. Where several answers are allowed, the "
+      "base is still people and not ticks, so the shares can add up to more than 100%."
+    </Topic>
+    <Topic
+      title="Margins"
+      invitation="See what the weights cost"
+      example={Settings { section: :weighting }}
+    >
+      "Uneven weights make a sample act like a smaller one, called the effective sample (Kish's "
+      "formula). Each whisker is a Wilson interval on that size, and the ± is its longer arm, in "
+      "percentage points. The shares that raking sets are “fixed”, and have no margin."
+    </Topic>
+    <Topic
+      title="Marks"
+      invitation="See a fluke among comedy fans"
+      example={Settings { cut: Cut { answers: [:comedy] } }}
+    >
+      "▲ and ▼ mean that the gap between a group and everyone else is more than their two margins "
+      "can explain (Newcombe's test). Each answer is tested alone, so at 95% confidence about one in "
+      "twenty that don't really differ is marked anyway. For fewer flukes, choose 99%."
+    </Topic>
+    <Topic
+      title="Small groups"
+      invitation="See why 41 islanders are too few"
+      example={Settings { cut: Cut { answers: [:islands] } }}
+    >
+      "Nothing is marked on a question unless the group and everyone else each have an effective "
+      "sample of at least {least_effective_count} for it. The shares are still shown, with their wide "
+      "margins and the exact number of people."
+    </Topic>
+  </div>
+}
+
+view Topic(title: Str, invitation: Str, example: Settings, children: view()) {
+  <section class="panel topic">
+    <h2>{title}</h2>
+    <p>children()</p>
+    <a href={example.address()}>{invitation}<Icon name={icons.arrow_right}/></a>
+  </section>
+}

@@ -1,0 +1,15 @@
+import test_tabs { css, open_tab }
+import ../reading { headcount }
+
+with test_tabs
+
+test "the examples show what they promise" {
+  tab = open_tab("/?section=method&weights=off")
+  tab.click("See why 41 islanders are too few")
+  expect headcount(tab) == "41 people effective 28"
+  tab.back()
+
+  // Nothing in the invented tastes ties comedy to the app.
+  tab.click("See a fluke among comedy fans")
+  expect tab.texts(css(".finding .label")) == ["Fairly hard"]
+}
