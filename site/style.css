@@ -20,6 +20,7 @@ h1, h2, h3, p { margin: 0 }
 h1, h2, h3 { font-family: var(--font-heading); letter-spacing: -0.01em }
 
 .panel {
+  --background: var(--card);
   margin: 0;
   min-width: 0;
   padding: 1.1rem 1.25rem;

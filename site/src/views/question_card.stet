@@ -34,7 +34,7 @@ pub view QuestionCard(summary: Summary) {
       <span>"Margin"</span>
       <span>"People"</span>
     </div>
-    <div class="answers">
+    <div class="answers" class.shaky={not is_large_enough(summary.group.base)}>
       for row in summary.rows key row.answer { <AnswerRow row={row} is_fixed={is_fixed}/> }
     </div>
     <Caveats summary={summary}/>
@@ -57,9 +57,15 @@ fn instructions(question: Question) -> Text {
 view Caveats(summary: Summary) {
   <div class="note caveats">
     if summary.cut != survey.cut {
-      <p class="scope">"Not cut by its own answers. Showing {summary.cut.describe()}."</p>
+      <p class="scope">"{summary.cut.describe()}. A question isn't cut by its own answers."</p>
     }
-    if shortage(summary) is some(reason) { <p class="warning">{reason}</p> }
+    if shortage(summary) is some(reason) {
+      <p class="warning">{reason}</p>
+    } else if summary.others.people() > 0 {
+      <p class="compared">
+        "Compared with {summary.others.base.count.with_commas()} others who answered."
+      </p>
+    }
   </div>
 }
 

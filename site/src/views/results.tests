@@ -31,6 +31,7 @@ test "clicking an answer recuts the other questions, and marks the clear differe
   expect on_card(tab, :pass, ".margin") == ["±8.7", "±8.3", "±6.6"]
   expect on_card(tab, :pass, ".count") == ["85", "35", "13"]
   expect on_card(tab, :pass, ".mark") == ["▲ vs 33%", "", "▼ vs 43%"]
+  expect on_card(tab, :pass, ".compared") == ["Compared with 1,032 others who answered."]
   expect on_card(tab, :age, ".share") == ["28%", "30%", "23%", "19%"]
   expect on_card(tab, :age, "[aria-pressed=true] .label") == ["18–29"]
 }
@@ -79,8 +80,8 @@ test "a card says why it has no shares or no marks" {
 test "a card whose own answer is picked says who it is showing" {
   tab = open_tab("/?cut=under_30.north")
   expect tab.texts(css(".scope")) == [
-    "Not cut by its own answers. Showing Region: North.",
-    "Not cut by its own answers. Showing Age: 18–29.",
+    "Region: North. A question isn't cut by its own answers.",
+    "Age: 18–29. A question isn't cut by its own answers.",
   ]
   expect on_card(tab, :age, ".base li") == ["Base: 299 answered (effective 210)"]
 }
