@@ -14,13 +14,12 @@
   --lower: light-dark(#b0401a, #f5a07d);
 }
 
-body { background: var(--paper) }
+html, body { background: var(--paper) }
 
 h1, h2, h3, p { margin: 0 }
 h1, h2, h3 { font-family: var(--font-heading); letter-spacing: -0.01em }
 
 .panel {
-  --background: var(--card);
   margin: 0;
   min-width: 0;
   padding: 1.1rem 1.25rem;
@@ -29,6 +28,8 @@ h1, h2, h3 { font-family: var(--font-heading); letter-spacing: -0.01em }
   background: var(--card);
 }
 
+.panel tr:not(:hover), .panel thead tr { --row-background: var(--card) }
+.panel thead th { background: var(--card) }
 .panel :is(h2, h3) { font-size: 1.25rem; line-height: 1.25 }
 
 .eyebrow {

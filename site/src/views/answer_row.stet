@@ -65,6 +65,6 @@ pub view Legend() {
       <span class="verdict-higher">"▲"</span><span class="verdict-lower">"▼"</span>
       "Clearly different from them"
     </li>
-    <li>"People are always counted unweighted"</li>
+    <li>"Counts are unweighted"</li>
   </ul>
 }

@@ -27,9 +27,11 @@
 select { width: auto }
 
 @media (width < 50rem) {
-  .cut-bar { grid-template-columns: minmax(0, 1fr) auto }
-  .chips { grid-row: 2 }
-  .segmented { justify-self: end }
-  .headcount, .segmented { grid-row: 1 }
-  select { font-size: 0.8rem }
+  .cut-bar { grid-template-columns: minmax(0, 1fr) auto auto; column-gap: 0.4rem; padding-bottom: 0.25rem }
+  .headcount { line-height: 1.15; white-space: nowrap }
+  .headcount strong { display: block; font-size: 1rem }
+  .chips { grid-area: 2 / 1 / 3 / -1 }
+
+  /* There's room for the percentage, and the rest of the label shows when the list opens. */
+  select { width: 4.9rem; text-overflow: clip; word-spacing: 1rem }
 }

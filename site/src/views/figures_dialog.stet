@@ -50,16 +50,18 @@ pub view FiguresDialog(summary: Summary, is_fixed: Bool, on.close) {
 
   <dialog.Dialog class="figures-dialog" aria-label="Figures" on.close={on.close()}>
     <div class="stack">
-      <div>
-        <p class="eyebrow">{summary.cut.describe()}</p>
-        <h2>{summary.question.wording}</h2>
+      <div class="heading">
+        <div>
+          <p class="eyebrow">{summary.cut.describe()}</p>
+          <h2>{summary.question.wording}</h2>
+        </div>
+        <button on.click={on.close()}>"Close"</button>
       </div>
       <data_table.Table table={@table} label={summary.question.topic}/>
       <div class="note bases">
         <p>"This group: {base_sum(summary.group)}"</p>
         if not @is_alone { <p>"Everyone else: {base_sum(summary.others)}"</p> }
       </div>
-      <div class="row"><button class="end" autofocus on.click={on.close()}>"Close"</button></div>
     </div>
   </dialog.Dialog>
 }

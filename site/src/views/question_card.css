@@ -18,7 +18,7 @@ header button { position: absolute; top: -0.45rem; right: -0.5rem; color: var(--
 
 .answers { display: grid; margin-inline: -0.5rem }
 
-.shaky { --bar: repeating-linear-gradient(135deg, #8a847b70 0 2px, #8a847b20 2px 5px) }
+.shaky { --bar: repeating-linear-gradient(135deg, #8a847ba0 0 2px, #8a847b30 2px 5px) }
 
 /* A line is kept free for a caveat, so that cards don't jump under the pointer when one appears. */
 .caveats { min-height: 1.4rem; margin-top: auto }
