@@ -78,6 +78,7 @@ pub fn summarize(
   spec outside = people.filter(person => not clicked.without(question).includes(person))
   claim adds_up(result.group.base, answerers(inside, question))
   claim adds_up(result.others.base, answerers(outside, question))
+  claim result.rows.map(row => row.answer) == question.answers()
   claim every row in result.rows {
     is_proportion_of(row.group, inside, row.answer)
       and is_proportion_of(row.others, outside, row.answer)

@@ -47,6 +47,9 @@ pub fn Tally.effective_size(self) -> F64 {
 // The same in whole people. It's rounded down, so that 29.6 is never shown or treated as 30.
 pub fn Tally.effective_count(self) -> Int {
   claim 0 <= result <= @count
+  claim if @count > 0 {
+    result * @squares <= @weight * @weight < (result + 1) * @squares
+  }
 
   if @count == 0 { return 0 }
   @weight * @weight / @squares
