@@ -22,3 +22,9 @@ test "with nobody else to compare, those columns are left out" {
   expect tab.texts(css("dialog tbody tr > *"))[..6]
     == ["Yes", "359", "30.8%", "41.4%", "37.9–44.9%", "Maybe"]
 }
+
+test "the intervals follow the chosen confidence" {
+  tab = open_tab("/?confidence=99")
+  tab.click("Figures for Monthly pass")
+  expect tab.is_visible("99% interval") and tab.is_visible("36.8–46.1%")
+}

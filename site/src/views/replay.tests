@@ -41,3 +41,13 @@ test "moving the slider stops the playing, and a half-played raking doesn't reac
   tab.click("Results")
   expect on_card(tab, :region, ".share") == ["34%", "24%", "20%", "16%", "6%"]
 }
+
+test "the dots start out equal, and grow with each step's weights" {
+  tab = open_tab("/?section=weighting")
+  young_person = css("circle.age-under_30:first-of-type")
+  expect tab.attribute(young_person, "r") == "2.16"
+
+  // The area grows by 28 / 11.42, so the radius grows by the root of that.
+  tab.type("Step", "1")
+  expect tab.attribute(young_person, "r") == "3.38"
+}

@@ -85,3 +85,13 @@ test "a card whose own answer is picked says who it is showing" {
   ]
   expect on_card(tab, :age, ".base li") == ["Base: 299 answered (effective 210)"]
 }
+
+test "the strip under a card is to scale, and only a card with a small base is hatched" {
+  tab = open_tab("/?cut=under_30")
+  for (part, people) in [("answered", 12), ("skipped", 1), ("not-asked", 124)] {
+    expect tab.attribute(css("#question-doubts .base-strip .{part}"), "style")
+      == "flex-grow: {people};"
+  }
+
+  expect tab.count(css(".shaky")) == 1 and tab.count(css("#question-doubts .shaky")) == 1
+}
