@@ -29,7 +29,7 @@ that return. That the views pass it the right people, and draw what it gives bac
 |-|-|-|
 | People who were never asked a question stay out of its base. | A base is exactly the people in the group who were asked and answered, each counted once however many answers they gave. With those who skipped and those never asked, they make up the group. No answer outweighs its base. | Which questions are follow-ups, and dividing to get a share. |
 | Filtering never changes anyone's weight. | A cut puts each person, unchanged, in the group or among the others. Every total for a question is the sum of the weights that its people came with. | Which people a cut picks, and that the page rakes the whole sample and not the group. |
-| The exact unweighted count is always shown. | Every answer gets a row, whose count is the number of people in the group who chose it. | That the counts are drawn, and that the group's stays in view. |
+| The exact unweighted count is always shown. | An answer's count is the number of people in the group who chose it. | That every answer is listed and drawn with its count, and that the group's stays in view. |
 | No difference is marked when the effective sample is too small. | A marked answer has an effective sample of at least 30 on both sides, and so at least 30 real people. A comparison is refused as too small in no other case. | Which of the remaining differences are marked. |
 | Margins widen with the weights. | The effective count is Kish's, rounded down, and is never more than the real count. | The margins themselves, against published intervals, and by how often they cover the truth in 100 invented surveys. |
 | Age and region match the known shares. | Raking changes nothing but weights. The match is checked on every call: weights are given out only if every share is within 0.01 points of its target. | That raking finds such weights, even for the most lopsided targets. |
