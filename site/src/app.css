@@ -7,7 +7,13 @@
 }
 
 .masthead .eyebrow { color: #f5c569 }
-.masthead h1 { margin-block: 0.2rem 0.35rem; font-size: clamp(1.7rem, 4vw, 2.4rem); line-height: 1.1 }
+
+.masthead h1 {
+  margin-block: 0.2rem 0.35rem;
+  font-size: clamp(1.7rem, 4vw, 2.4rem);
+  line-height: 1.1;
+}
+
 .lede { color: #cfe0df; font-size: 0.95rem }
 .lede strong { color: #fff }
 

@@ -16,7 +16,14 @@
 .share { font-weight: 700 }
 .margin, .count { color: var(--muted-foreground); font-size: 0.8rem }
 
-.track { position: relative; grid-column: 1 / -1; height: 11px; border-radius: 3px; background: var(--track) }
+.track {
+  position: relative;
+  grid-column: 1 / -1;
+  height: 11px;
+  border-radius: 3px;
+  background: var(--track);
+}
+
 .track > span { position: absolute; transition: left 0.4s, width 0.4s, background-color 0.2s }
 .bar { inset-block: 0; left: 0; border-radius: 3px; background: var(--bar) }
 
@@ -38,9 +45,22 @@
 .track .others { translate: -50% }
 
 .answer:hover { background: var(--muted) }
-.answer[aria-pressed="true"] { background: var(--picked-soft); box-shadow: inset 0 0 0 1px var(--picked) }
+
+.answer[aria-pressed="true"] {
+  background: var(--picked-soft);
+  box-shadow: inset 0 0 0 1px var(--picked);
+}
+
 .answer[aria-pressed="true"] .bar { background: var(--picked) }
 
-.legend { display: flex; flex-wrap: wrap; gap: 0.2rem 1.1rem; margin: 0; padding: 0; list-style: none }
+.legend {
+  display: flex;
+  flex-wrap: wrap;
+  gap: 0.2rem 1.1rem;
+  margin: 0;
+  padding: 0;
+  list-style: none;
+}
+
 .legend li { display: flex; gap: 0.35rem; align-items: center; margin: 0 }
 .legend :is(.bar, .whisker) { width: 1.25rem; height: 8px }

@@ -12,4 +12,12 @@ circle.dimmed { color: light-dark(#e9e5dd, #34312e) }
 
 figcaption { margin: 0; text-align: center }
 .ages { display: flex; gap: 0.75rem; justify-content: center }
-.ages i { display: inline-block; width: 0.55rem; height: 0.55rem; margin-inline-end: 0.25rem; border-radius: 50%; background: currentColor }
+
+.ages i {
+  display: inline-block;
+  width: 0.55rem;
+  height: 0.55rem;
+  margin-inline-end: 0.25rem;
+  border-radius: 50%;
+  background: currentColor;
+}

@@ -27,7 +27,12 @@
 select { width: auto }
 
 @media (width < 50rem) {
-  .cut-bar { grid-template-columns: minmax(0, 1fr) auto auto; column-gap: 0.4rem; padding-bottom: 0.25rem }
+  .cut-bar {
+    grid-template-columns: minmax(0, 1fr) auto auto;
+    column-gap: 0.4rem;
+    padding-bottom: 0.25rem;
+  }
+
   .headcount { line-height: 1.15; white-space: nowrap }
   .headcount strong { display: block; font-size: 1rem }
   .chips { grid-area: 2 / 1 / 3 / -1 }

@@ -1,4 +1,8 @@
-.topics { display: grid; grid-template-columns: repeat(auto-fill, minmax(min(24rem, 100%), 1fr)); gap: 1rem }
+.topics {
+  display: grid;
+  grid-template-columns: repeat(auto-fill, minmax(min(24rem, 100%), 1fr));
+  gap: 1rem;
+}
 
 .topic { display: grid; grid-template-rows: auto 1fr auto; gap: 0.6rem; justify-items: start }
 .topic p { font-size: 0.95rem; line-height: 1.55 }

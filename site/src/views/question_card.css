@@ -38,7 +38,14 @@ header button { position: absolute; top: -0.45rem; right: -0.5rem; color: var(--
 
 .base li { margin: 0 }
 .base strong { color: var(--foreground); font-weight: 500 }
-.base i { display: inline-block; width: 0.5rem; height: 0.5rem; margin-inline-end: 0.25rem; border-radius: 2px }
+
+.base i {
+  display: inline-block;
+  width: 0.5rem;
+  height: 0.5rem;
+  margin-inline-end: 0.25rem;
+  border-radius: 2px;
+}
 
 .answered { background: light-dark(#8a847b, #a39d94) }
 .skipped { background: light-dark(#e2a58c, #9c624a) }

@@ -8,15 +8,46 @@ header > :first-child { flex: 3 1 28rem }
 .controls input { flex: 1; min-width: 0 }
 .controls button { width: 6.5rem }
 
-.stage { display: grid; grid-template-columns: repeat(auto-fit, minmax(min(16rem, 100%), 1fr)); gap: 1.5rem 2.5rem }
+.stage {
+  display: grid;
+  grid-template-columns: repeat(auto-fit, minmax(min(16rem, 100%), 1fr));
+  gap: 1.5rem 2.5rem;
+}
 
 .balances { display: grid; gap: 1rem; align-content: start }
-.balance { display: grid; grid-template-columns: 1fr auto; gap: 0.3rem; font-variant-numeric: tabular-nums }
 
-.track { position: relative; grid-column: 1 / -1; height: 16px; border-radius: 3px; background: var(--track) }
-.bar { position: absolute; inset-block: 0; border-radius: 3px; background: var(--picked); transition: width 0.6s, background-color 0.6s }
+.balance {
+  display: grid;
+  grid-template-columns: 1fr auto;
+  gap: 0.3rem;
+  font-variant-numeric: tabular-nums;
+}
+
+.track {
+  position: relative;
+  grid-column: 1 / -1;
+  height: 16px;
+  border-radius: 3px;
+  background: var(--track);
+}
+
+.bar {
+  position: absolute;
+  inset-block: 0;
+  border-radius: 3px;
+  background: var(--picked);
+  transition: width 0.6s, background-color 0.6s;
+}
+
 .met .bar { background: var(--bar) }
-.goal { position: absolute; inset-block: -3px; width: 2px; background: var(--foreground); translate: -50% }
+
+.goal {
+  position: absolute;
+  inset-block: -3px;
+  width: 2px;
+  background: var(--foreground);
+  translate: -50%;
+}
 
 @media (width < 50rem) {
   .replay { --crowd-size: 13rem }
