@@ -6,8 +6,18 @@ pub data Cut { answers: List<Answer> = [] }
 
 pub fn Cut.is_everyone(self) -> Bool { @answers.is_empty() }
 
+// Either none of this question's answers was clicked, or the person gave one that was.
+pub spec fn Cut.admits_on(self, question: Question, person: Person) -> Bool {
+  opaque
+
+  (every answer in @answers { answer.question != question })
+    or (any answer in @answers { answer.question == question and person.chose(answer) })
+}
+
 // Answers to the same question widen the group, and answers to different questions narrow it.
 pub fn Cut.includes(self, person: Person) -> Bool {
+  claim result == every question: Question { @admits_on(question, person) }
+
   @answers.all(picked => {
     @answers.any(answer => answer.question == picked.question and person.chose(answer))
   })
@@ -27,7 +37,57 @@ pub fn Cut.toggled(self, answer: Answer) -> Cut {
 }
 
 pub fn Cut.without(self, question: Question) -> Cut {
+  claim every answer: Answer {
+    result.answers.has(answer) == (@answers.has(answer) and answer.question != question)
+  }
+
   Cut { answers: @answers.filter(answer => answer.question != question) }
+}
+
+// Taking a question out of a cut lifts that question's condition, and keeps all the others.
+pub proof fn without_lifts_one_condition(cut: Cut, question: Question, person: Person) {
+  claim cut.without(question).includes(person)
+    == every other: Question { other == question or cut.admits_on(other, person) }
+
+  rest = cut.without(question)
+  prove rest.admits_on(question, person)
+  prove every other: Question {
+    if other != question {
+      rest.admits_on(other, person) == cut.admits_on(other, person)
+    }
+  } by {
+    same_clicks_admit_alike(rest, cut, other, person)
+  }
+}
+
+// Nobody is counted as giving an answer to a question that they skipped or were never asked.
+pub proof fn members_answered_what_was_clicked(cut: Cut, person: Person) {
+  require cut.includes(person)
+  claim every answer in cut.answers { person.outcome(answer.question) == :answered }
+}
+
+// A link is read back in the questionnaire's order, and has to pick the people that the clicks did.
+pub proof fn order_of_clicks_is_ignored(first: Cut, second: Cut, person: Person) {
+  require every answer: Answer { first.answers.has(answer) == second.answers.has(answer) }
+  claim first.includes(person) == second.includes(person)
+
+  prove every question: Question {
+    first.admits_on(question, person) == second.admits_on(question, person)
+  } by {
+    same_clicks_admit_alike(first, second, question, person)
+  }
+}
+
+proof fn same_clicks_admit_alike(first: Cut, second: Cut, question: Question, person: Person) {
+  require every answer in first.answers {
+    answer.question != question or second.answers.has(answer)
+  }
+
+  require every answer in second.answers {
+    answer.question != question or first.answers.has(answer)
+  }
+
+  claim first.admits_on(question, person) == second.admits_on(question, person)
 }
 
 pub fn Cut.questions(self) -> List<Question> {

@@ -23,6 +23,13 @@ test "someone who gave two of the picked answers is in the group once" {
 
 test "a stray tick doesn't put someone in the group" { expect ids_in([:very_hard]) == [4] }
 
+test "taking a question out of a cut drops all of its answers, and no others" {
+  cut = Cut { answers: [:from_30, :north, :under_30] }
+  expect cut.without(:age).answers == [:north]
+  expect cut.without(:region).answers == [:from_30, :under_30]
+  expect cut.without(:films) == cut
+}
+
 test "a cut is described in the questionnaire's order, whatever order it was clicked in" {
   expect Cut {}.describe() == "Everyone"
   cut = Cut {}

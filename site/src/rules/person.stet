@@ -26,6 +26,14 @@ pub fn Person.outcome(self, question: Question) -> Outcome {
 
 // A stray tick under a question that the person wasn't asked doesn't count as an answer.
 pub fn Person.chose(self, answer: Answer) -> Bool {
+  // The follow-ups are spelled out again, so that a slip in `gate` can't change this claim too.
+  claim result
+    == (@ticks.has(answer) and match answer.question {
+      :doubts => @ticks.has(:would_not_buy)
+      :app => @ticks.has(:by_app)
+      else => true
+    })
+
   @ticks.has(answer) and @was_asked(answer.question)
 }
 

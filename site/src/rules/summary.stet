@@ -77,8 +77,9 @@ pub fn summarize(
   question: Question,
   confidence: Confidence,
 ) -> Summary {
-  spec inside = people.filter(person => clicked.without(question).includes(person))
-  spec outside = people.filter(person => not clicked.without(question).includes(person))
+  spec shown = clicked.without(question)
+  spec inside = people.filter(person => shown.includes(person))
+  spec outside = people.filter(person => not shown.includes(person))
   claim adds_up(result.group.base, answerers(inside, question))
   claim adds_up(result.others.base, answerers(outside, question))
   claim result.rows.map(row => row.answer) == question.answers()
@@ -89,6 +90,8 @@ pub fn summarize(
 
   cut = clicked.without(question)
   split = cut.split(people)
+  prove identical(split.group[..], inside)
+  prove identical(split.others[..], outside)
   group = response(split.group, question)
   others = response(split.others, question)
   rows = question.answers().map(answer => {
