@@ -41,6 +41,8 @@ pub fn Cut.without(self, question: Question) -> Cut {
     result.answers.has(answer) == (@answers.has(answer) and answer.question != question)
   }
 
+  claim (result == self) == every answer in @answers { answer.question != question }
+
   Cut { answers: @answers.filter(answer => answer.question != question) }
 }
 

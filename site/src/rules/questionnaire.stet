@@ -86,6 +86,8 @@ claim every question: Question {
 }
 
 pub fn Question.answers(self) -> List<Answer> {
+  claim every answer: Answer { result.has(answer) == (answer.question == self) }
+
   Answer.all.filter(answer => answer.question == self)
 }
 

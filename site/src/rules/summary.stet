@@ -46,10 +46,16 @@ spec fn is_proportion_of(found: Proportion, people: [Person], answer: Answer) ->
     and adds_up(found.base, answerers(people, answer.question))
 }
 
+spec fn is_response_of(found: Response, people: [Person], question: Question) -> Bool {
+  adds_up(found.base, answerers(people, question))
+    and found.skipped == people.count(person => person.outcome(question) == :skipped)
+    and found.not_asked == people.count(person => person.outcome(question) == :not_asked)
+    and found.base.count + found.skipped == people.count(person => person.was_asked(question))
+    and found.base.count + found.skipped + found.not_asked == people.size
+}
+
 fn response(people: [Person], question: Question) -> Response {
-  claim adds_up(result.base, answerers(people, question))
-  claim result.base.count + result.skipped == people.count(person => person.was_asked(question))
-  claim result.base.count + result.skipped + result.not_asked == people.size
+  claim is_response_of(result, people, question)
 
   Response {
     base: tally(people, person => person.outcome(question) == :answered),
@@ -80,13 +86,17 @@ pub fn summarize(
   spec shown = clicked.without(question)
   spec inside = people.filter(person => shown.includes(person))
   spec outside = people.filter(person => not shown.includes(person))
-  claim adds_up(result.group.base, answerers(inside, question))
-  claim adds_up(result.others.base, answerers(outside, question))
+  claim result.question == question and result.cut == shown
+  claim is_response_of(result.group, inside, question)
+  claim is_response_of(result.others, outside, question)
   claim result.rows.map(row => row.answer) == question.answers()
   claim every row in result.rows {
     is_proportion_of(row.group, inside, row.answer)
       and is_proportion_of(row.others, outside, row.answer)
   }
+
+  // The page compares the two cuts to tell whether a card is showing the clicked group.
+  claim (result.cut == clicked) == every answer in clicked.answers { answer.question != question }
 
   cut = clicked.without(question)
   split = cut.split(people)

@@ -28,6 +28,19 @@ test "a question is cut by the other questions, and not by its own answers" {
   expect summary.others.base.count == 9
 }
 
+test "each side has its own skipped and not-asked counts, for the cut that's reported" {
+  people = alike(1, [:north, :by_app, :very_easy])
+    + alike(2, [:north, :by_app])
+    + alike(4, [:north, :by_phone])
+    + alike(8, [:coast, :by_app, :very_hard])
+    + alike(16, [:coast, :by_app])
+    + alike(32, [])
+  summary = summarize(people, Cut { answers: [:very_easy, :north] }, :app, :usual)
+  expect summary.cut.answers == [:north]
+  expect [summary.group, summary.others].map(it => (it.base.count, it.skipped, it.not_asked))
+    == [(1, 2, 4), (8, 16, 32)]
+}
+
 test "a group is compared with everyone else, and not with a total that includes it" {
   // The group's 50% is close to the total's 48%, and far from the others' 20%.
   people = alike(300, [:north, :good])
