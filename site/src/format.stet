@@ -45,6 +45,12 @@ pub table arrow(verdict: Verdict) -> Str {
   else    => ""
 }
 
+claim every verdict: Verdict {
+  (arrow(verdict) == "▲") == (verdict == :higher)
+    and (arrow(verdict) == "▼") == (verdict == :lower)
+    and (arrow(verdict) != "") == verdict.is_marked
+}
+
 expect [0.0, 0.004, 0.005, 0.125, 0.996, 1.0].map(percent)
   == ["0%", "<1%", "1%", "13%", ">99%", "100%"]
 

@@ -60,6 +60,19 @@ pub table Verdict | is_marked: Bool | label: Str {
 
 pub fn is_large_enough(base: Tally) -> Bool { base.effective_count() >= least_effective_count }
 
+// Compares the two weighted shares exactly, by multiplying out their bases.
+pub spec fn is_larger_share(larger: Proportion, smaller: Proportion) -> Bool {
+  larger.part.weight * smaller.base.weight > smaller.part.weight * larger.base.weight
+}
+
+pub spec fn points_the_right_way(verdict: Verdict, group: Proportion, others: Proportion) -> Bool {
+  match verdict {
+    :higher => is_larger_share(group, others)
+    :lower => is_larger_share(others, group)
+    else => not verdict.is_marked
+  }
+}
+
 // Newcombe's test, which asks whether the gap is wider than the two arms that face each other,
 // combined as independent errors are. The two bases must have nobody in common.
 pub fn compare(group: Proportion, others: Proportion, confidence: Confidence) -> Verdict {
@@ -69,11 +82,16 @@ pub fn compare(group: Proportion, others: Proportion, confidence: Confidence) ->
   // No choice of weights can get a mark out of a handful of people.
   claim if result.is_marked { group.base.count >= 30 and others.base.count >= 30 }
 
+  claim points_the_right_way(result, group, others)
+
   ours = group.estimate(confidence) else return :too_few
   theirs = others.estimate(confidence) else return :too_few
   if not (is_large_enough(group.base) and is_large_enough(others.base)) { return :too_few }
-  if is_clearly_above(ours, theirs) { return :higher }
-  if is_clearly_above(theirs, ours) { return :lower }
+
+  // Whole numbers decide which share is ahead, so that no rounding can turn a mark round.
+  lead = group.part.weight * others.base.weight - others.part.weight * group.base.weight
+  if lead > 0 and is_clearly_above(ours, theirs) { return :higher }
+  if lead < 0 and is_clearly_above(theirs, ours) { return :lower }
   :unclear
 }
 

@@ -47,6 +47,13 @@ test "a gap is marked only once it is beyond chance" {
   expect compare(out_of(64, 100), out_of(50, 100), :strict) == :unclear
 }
 
+test "a mark follows the weighted shares, even when the raw ones lean the other way" {
+  // The buyers are 25% of the people, and 75% of the weight.
+  group = buyers_among(alike(100, [:would_buy], weight: 90_000) + alike(300, [:might_buy]))
+  expect compare(group, out_of(200, 400), :usual) == :higher
+  expect compare(out_of(200, 400), group, :usual) == :lower
+}
+
 test "even the widest gap needs 30 people on each side" {
   expect compare(out_of(30, 30), out_of(0, 30), :usual) == :higher
   expect compare(out_of(29, 29), out_of(0, 500), :usual) == :too_few

@@ -1,6 +1,6 @@
 // The figures for one question, for the people in a cut and for everyone else.
 import ./cut { Cut }
-import ./estimate { Confidence, Proportion, Verdict, compare }
+import ./estimate { Confidence, Proportion, Verdict, compare, points_the_right_way }
 import ./person { Person }
 import ./questionnaire { Answer, Question }
 import ./tally { Tally, tally }
@@ -17,6 +17,7 @@ pub type Row {
   claim if @verdict.is_marked {
     @group.base.effective_count() >= 30 and @others.base.effective_count() >= 30
   }
+  claim points_the_right_way(@verdict, @group, @others)
 
 // What became of each person in a group. Only those who answered are in the question's base.
 pub data Response { base: Tally, skipped: Int, not_asked: Int }
@@ -94,6 +95,8 @@ pub fn summarize(
     is_proportion_of(row.group, inside, row.answer)
       and is_proportion_of(row.others, outside, row.answer)
   }
+
+  claim every row in result.rows { row.verdict == compare(row.group, row.others, confidence) }
 
   // The page compares the two cuts to tell whether a card is showing the clicked group.
   claim (result.cut == clicked) == every answer in clicked.answers { answer.question != question }
