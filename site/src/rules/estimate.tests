@@ -75,3 +75,106 @@ test "an interval holds its share, and a smaller sample never has a narrower one
   expect 0.0 <= found.low <= found.share <= found.high <= 1.0
   expect interval(found.share, size * 0.9, confidence).margin() > found.margin()
 }
+
+// One side of a comparison, where the buyers have one weight and the rest have another.
+type Headcount = Int where 0 <= it <= 150
+type Multiple = Int where 1 <= it <= 5
+data Side { buyers: Headcount, rest: Headcount, buyer_weight: Multiple, rest_weight: Multiple }
+
+fn Side.proportion(self) -> Proportion {
+  buyers_among(
+    alike(@buyers, [:would_buy], weight: @buyer_weight * 3_000)
+      + alike(@rest, [:might_buy], weight: @rest_weight * 3_000)
+  )
+}
+
+// The functions from here on are a slow model, which shares no code with the rules.
+fn Side.whole(self) -> Int { @buyers * @buyer_weight + @rest * @rest_weight }
+
+fn Side.plain_size(self) -> F64 {
+  if @whole() == 0 { return 0.0 }
+  F64(@whole().pow(2)) / F64(@buyers * @buyer_weight.pow(2) + @rest * @rest_weight.pow(2))
+}
+
+// Wilson's interval is every true share that's within z standard errors of the one that was seen.
+// This searches for its end on the way to `limit`, where the rules solve for it.
+fn search_for_end(seen: F64, size: F64, z: F64, limit: F64) -> F64 {
+  var inside = seen, outside = limit
+  for _ in 0..50 {
+    truth = (inside + outside) / 2.0
+    error = (truth * (1.0 - truth) / size).sqrt()
+    if (seen - truth).abs() <= z * error { inside = truth } else { outside = truth }
+  }
+
+  inside
+}
+
+fn Side.plain_estimate(self, z: F64) -> Estimate {
+  share = F64(@buyers * @buyer_weight) / F64(@whole())
+  Estimate {
+    share,
+    low: search_for_end(share, @plain_size(), z, 0.0),
+    high: search_for_end(share, @plain_size(), z, 1.0),
+  }
+}
+
+// A difference is marked if Newcombe's interval for it leaves out zero.
+fn plain_verdict(group: Side, others: Side, z: F64) -> Verdict {
+  if group.plain_size() < 30.0 or others.plain_size() < 30.0 { return :too_few }
+  (ours, theirs) = (group.plain_estimate(z), others.plain_estimate(z))
+  gap = ours.share - theirs.share
+  least = gap - (ours.share - ours.low).hypot(theirs.high - theirs.share)
+  most = gap + (ours.high - ours.share).hypot(theirs.share - theirs.low)
+  if least > 0.0 { :higher } else if most < 0.0 { :lower } else { :unclear }
+}
+
+const levels: List<(Confidence, F64)> = [
+  (:loose, 1.644854), (:usual, 1.959964), (:strict, 2.575829),
+]
+
+test "weighted intervals and margins agree with the model" (side: Side) {
+  for (confidence, z) in levels {
+    estimate = side.proportion().estimate(confidence)
+    expect (estimate is none) == (side.whole() == 0)
+    found = estimate else continue
+    plain = side.plain_estimate(z)
+    expect found.share == plain.share
+    expect found.low.is_near(plain.low, 1e-9) and found.high.is_near(plain.high, 1e-9)
+    expect found.margin().is_near(max(plain.share - plain.low, plain.high - plain.share), 1e-9)
+  }
+}
+
+test "marks agree with the model" (group: Side, others: Side) {
+  for (confidence, z) in levels {
+    expect compare(group.proportion(), others.proportion(), confidence)
+      == plain_verdict(group, others, z)
+  }
+}
+
+test "a mark comes and goes at the same buyer as in the model" {
+  (confidence, z) = each(levels)
+  others = Side { buyers: 20, rest: 100, buyer_weight: 3, rest_weight: 1 }
+  var seen = Set<Verdict>()
+  for size in [40, 150] {
+    for buyers in 0..=size {
+      group = Side { buyers, rest: size - buyers, buyer_weight: 1, rest_weight: 4 }
+      verdict = compare(group.proportion(), others.proportion(), confidence)
+      expect verdict == plain_verdict(group, others, z)
+      seen.add(verdict)
+    }
+  }
+
+  expect seen.size == Verdict.all.size
+}
+
+test "uneven weights always widen the margin of a share, and even ones leave it alone" (
+  side: Side,
+) {
+  found = side.proportion().estimate(:usual) else return
+  unweighted = interval(found.share, F64(side.buyers + side.rest), :usual)
+  if side.buyers == 0 or side.rest == 0 or side.buyer_weight == side.rest_weight {
+    expect found.margin().is_near(unweighted.margin(), 1e-12)
+  } else {
+    expect found.margin() > unweighted.margin()
+  }
+}
