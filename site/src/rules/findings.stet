@@ -1,17 +1,42 @@
 // The few figures that are most worth a look, with at most one from each question.
 import ./cut { Cut }
-import ./estimate { Verdict }
-import ./questionnaire { Answer }
+import ./estimate { points_the_right_way }
 import ./summary { Row, Summary }
 import ./targets { weighting_questions }
 
-// An answer's share, and the other share that it stands out from.
-pub data Finding { key answer: Answer, share: F64, against: F64, verdict: Verdict }
+// A row from one of the cards, with its share and the other share that it stands out from.
+pub data Finding { row: Row, share: F64, against: F64 }
 
 fn Finding.gap(self) -> F64 { (@share - @against).abs() }
 
 // The widest gaps between a group and everyone else, among those that are marked.
 pub fn differences(summaries: [Summary], cut: Cut) -> List<Finding> {
+  claim every found in result {
+    found.row.group.base.effective_count() >= 30 and found.row.others.base.effective_count() >= 30
+  }
+
+  claim every found in result {
+    found.row.verdict.is_marked
+      and points_the_right_way(found.row.verdict, found.row.group, found.row.others)
+  }
+
+  // Each is a row of a card that shows this very group, with that row's own shares.
+  claim every found in result {
+    any summary in summaries { summary.cut == cut and summary.rows.has(found.row) }
+  }
+
+  claim every found in result {
+    identical(some(found.share), found.row.group.share())
+      and identical(some(found.against), found.row.others.share())
+  }
+
+  // The page says that there's no clear difference only if none of those cards has a mark.
+  claim if result.is_empty() {
+    every summary in summaries {
+      summary.cut != cut or every row in summary.rows { not row.verdict.is_marked }
+    }
+  }
+
   // The questions that make up the cut are summarized for a wider group than this one.
   widest(summaries.filter(summary => summary.cut == cut), row => {
     if not row.verdict.is_marked { return none }
@@ -21,6 +46,15 @@ pub fn differences(summaries: [Summary], cut: Cut) -> List<Finding> {
 
 // The answers that weighting moves furthest, apart from the ones that it sets.
 pub fn shifts(summaries: [Summary]) -> List<Finding> {
+  claim every found in result {
+    any summary in summaries { summary.rows.has(found.row) }
+  }
+
+  claim every found in result {
+    identical(some(found.share), found.row.group.share())
+      and identical(some(found.against), found.row.group.unweighted_share())
+  }
+
   widest(summaries, row => {
     if weighting_questions.has(row.answer.question) { return none }
     finding(row, try row.group.unweighted_share())
@@ -28,7 +62,7 @@ pub fn shifts(summaries: [Summary]) -> List<Finding> {
 }
 
 fn finding(row: Row, against: F64) -> Finding? {
-  Finding { answer: row.answer, share: try row.group.share(), against, verdict: row.verdict }
+  Finding { row, share: try row.group.share(), against }
 }
 
 fn widest(summaries: [Summary], find: fn(Row) -> Finding?) -> List<Finding> {

@@ -15,7 +15,8 @@ pub view FindingsPanel() {
 view Shifts() {
   <h2>"What weighting changes"</h2>
   if survey.is_weighted {
-    for index, found in findings.shifts(survey.summaries) if index < most_shown {
+    shifts = findings.shifts(survey.summaries)
+    for index, found in shifts if index < most_shown key found.row.answer {
       <Line found={found}>
         <span class="muted">"{format.percent(found.against)} → "</span>
         <strong>{format.percent(found.share)}</strong>
@@ -32,10 +33,10 @@ view Differences() {
 
   <h2>"How they differ from the rest"</h2>
   if differences.is_empty() { <p>{why_nothing_differs()}</p> }
-  for index, found in differences if index < most_shown {
+  for index, found in differences if index < most_shown key found.row.answer {
     <Line found={found}>
-      <strong class="verdict-{found.verdict.name}">
-        "{format.arrow(found.verdict)} {format.percent(found.share)}"
+      <strong class="verdict-{found.row.verdict.name}">
+        "{format.arrow(found.row.verdict)} {format.percent(found.share)}"
       </strong>
       <span class="muted">" vs {format.percent(found.against)}"</span>
     </Line>
@@ -57,10 +58,10 @@ fn why_nothing_differs() -> Text {
 }
 
 view Line(found: Finding, children: view()) {
-  <button class="plain finding" on.click={Window.focus("answer-{found.answer.name}")}>
+  <button class="plain finding" on.click={Window.focus("answer-{found.row.answer.name}")}>
     <span>
-      <span class="note">{found.answer.question.topic}</span>
-      <span class="label">{found.answer.label}</span>
+      <span class="note">{found.row.answer.question.topic}</span>
+      <span class="label">{found.row.answer.label}</span>
     </span>
     <span class="figures">children()</span>
   </button>
