@@ -14,4 +14,4 @@ h2, p { margin-bottom: 0.5rem }
 
 .finding:hover .label { text-decoration: underline }
 .note { display: block; font-size: 0.72rem }
-.figures { font-variant-numeric: tabular-nums; white-space: nowrap }
+.numbers { font-variant-numeric: tabular-nums; text-align: end; white-space: nowrap }

@@ -17,7 +17,7 @@ view Shifts() {
   if survey.is_weighted {
     shifts = findings.shifts(survey.summaries)
     for index, found in shifts if index < most_shown key found.row.answer {
-      <Line found={found}>
+      <Line found={found} counts={format.people(found.row.group.part.count)}>
         <span class="muted">"{format.percent(found.against)} → "</span>
         <strong>{format.percent(found.share)}</strong>
       </Line>
@@ -34,7 +34,8 @@ view Differences() {
   <h2>"How they differ from the rest"</h2>
   if differences.is_empty() { <p>{why_nothing_differs()}</p> }
   for index, found in differences if index < most_shown key found.row.answer {
-    <Line found={found}>
+    (ours, theirs) = (found.row.group.part.count, found.row.others.part.count)
+    <Line found={found} counts="{format.people(ours)} vs {theirs.with_commas()}">
       <strong class="verdict-{found.row.verdict.name}">
         "{format.arrow(found.row.verdict)} {format.percent(found.share)}"
       </strong>
@@ -57,12 +58,16 @@ fn why_nothing_differs() -> Text {
     + "It takes {least_effective_count} before a difference is marked."
 }
 
-view Line(found: Finding, children: view()) {
+// A line has to be given `counts`, the exact numbers of people behind its shares.
+view Line(found: Finding, counts: Str, children: view()) {
   <button class="plain finding" on.click={Window.focus("answer-{found.row.answer.name}")}>
     <span>
       <span class="note">{found.row.answer.question.topic}</span>
       <span class="label">{found.row.answer.label}</span>
     </span>
-    <span class="figures">children()</span>
+    <span class="numbers">
+      <span class="figures">children()</span>
+      <span class="note counts">{counts}</span>
+    </span>
   </button>
 }

@@ -1,4 +1,6 @@
 import test_tabs { css, open_tab }
+import ../rules/invention
+import ../rules/questionnaire { Answer }
 
 with test_tabs
 
@@ -19,6 +21,25 @@ test "a group's widest marked gaps are listed, and lead to their answers" {
     == ["▲ 51% vs 20%", "▲ 42% vs 12%", "▼ 18% vs 39%"]
   tab.click(css(".finding", showing: "More late shows"))
   expect tab.is_focused(css("#answer-late_shows"))
+}
+
+test "each shift has the number of forms with that tick, whatever the targets" {
+  tab = open_tab(each("/", "/?targets=29.30.22.19.34.24.20.16.6"))
+  forms = invention.survey()
+  listed: List<Answer> = [:popcorn, :by_app, :would_not_buy, :action, :quieter]
+  expect tab.texts(css(".finding .counts"))
+    == listed.map(answer => "{forms.count(form => form.ticks.has(answer))} people")
+}
+
+test "each difference has the number of forms with that tick, in the group and outside it" {
+  tab = open_tab("/?cut=horror")
+  forms = invention.survey()
+  listed: List<Answer> = [:under_30, :late_shows, :would_not_buy, :by_app, :popcorn]
+  expect tab.texts(css(".finding .counts")) == listed.map(answer => {
+    ticked = forms.filter(form => form.ticks.has(answer))
+    fans = ticked.count(form => form.ticks.has(:horror))
+    "{fans} people vs {ticked.size - fans}"
+  })
 }
 
 test "a group with nothing marked has a reason in place of findings" {
