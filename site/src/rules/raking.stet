@@ -11,7 +11,27 @@ const most_steps = 200
 // The sample just after it was scaled to match one question.
 pub data Step { question: Question, people: List<Person> }
 
-pub data Raking { steps: List<Step>, people: List<Person> }
+pub type Raking { pub readonly steps: List<Step>, pub readonly people: List<Person> }
+  // The replay ends on the very weights that the results use.
+  claim @steps.last() is some(step) and identical(step.people, @people)
+  // Nothing else on a form, such as a view on the pass, can earn anyone more of a say.
+  claim weighs_alike(@people)
+  claim every step in @steps { weighs_alike(step.people) }
+
+spec fn are_alike(one: Person, other: Person) -> Bool {
+  every answer: Answer {
+    if answer.question is :age | :region { one.chose(answer) == other.chose(answer) }
+  }
+}
+
+// Any two people of the same age and region have the same weight.
+spec fn weighs_alike(people: [Person]) -> Bool {
+  every one in people {
+    every other in people {
+      if are_alike(one, other) { one.weight == other.weight }
+    }
+  }
+}
 
 pub fn weighted_share(people: [Person], answer: Answer) -> F64 {
   F64(tally(people, person => person.chose(answer)).weight) / F64(tally(people, _ => true).weight)
@@ -39,11 +59,23 @@ pub fn rake(people: [Person], targets: Targets) -> Raking? {
   }
 
   claim if result is some(raking) { has_same_forms(raking.people, people) }
+  claim if result is some(raking) {
+    every step in raking.steps { has_same_forms(step.people, people) }
+  }
 
   var scales = List.filled(people.size, 1.0), steps = List<Step>()
   for index in 0..most_steps {
+    invariant scales_alike(people, scales)
+    invariant every step in steps {
+      has_same_forms(step.people, people) and weighs_alike(step.people)
+    }
+
     question = weighting_questions[index % weighting_questions.size]
-    for target in targets.of_question(question) { scale_to(target, people, edit scales) }
+    for target in targets.of_question(question) {
+      invariant scales_alike(people, scales)
+
+      scale_to(target, people, edit scales)
+    }
 
     weighted = with_scales(people, scales)
     steps.push(Step { question, people: weighted })
@@ -55,12 +87,32 @@ pub fn rake(people: [Person], targets: Targets) -> Raking? {
   none
 }
 
+spec fn scales_alike(people: [Person], scales: [F64]) -> Bool {
+  scales.size == people.size and every i in 0..people.size {
+    every j in 0..people.size {
+      if are_alike(people[i], people[j]) { identical(scales[i], scales[j]) }
+    }
+  }
+}
+
 fn scale_to(target: Target, people: [Person], edit scales: [F64]) {
+  proved require target.answer.question is :age | :region
+  proved require scales_alike(people, scales)
+  claim scales_alike(people, scales)
+
   positions = List.filled_by(people.size, index => index)
   members = positions.filter(index => people[index].chose(target.answer))
   wanted = F64(people.size) * F64(target.percent) / 100.0
   found = members.sum(index => scales[index])
-  for index in members { scales[index] *= wanted / found }
+  factor = wanted / found
+  for index, person in people {
+    invariant every at, before in old scales {
+      is_scaled = at < index and people[at].chose(target.answer)
+      identical(scales[at], if is_scaled { before * factor } else { before })
+    }
+
+    if person.chose(target.answer) { scales[index] *= factor }
+  }
 }
 
 spec fn has_same_forms(weighted: [Person], people: [Person]) -> Bool {
@@ -70,7 +122,9 @@ spec fn has_same_forms(weighted: [Person], people: [Person]) -> Bool {
 }
 
 fn with_scales(people: [Person], scales: [F64]) -> List<Person> {
+  proved require scales_alike(people, scales)
   claim has_same_forms(result, people)
+  claim weighs_alike(result)
 
   List.filled_by(people.size, index => Person { ..people[index], weight: to_weight(scales[index]) })
 }
