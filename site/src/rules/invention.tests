@@ -56,3 +56,23 @@ test "the survey can be raked even to the most lopsided targets that a reader ca
   extreme = Targets.from_percents(percents) else panic("they add up")
   expect rake(survey(), extreme) is some(raking) and raking.steps.size <= 10
 }
+
+// Shares of at least 1% each that make 100%, one for each draw and one for what's left.
+fn shares_from(draws: [u8]) -> List<Int> {
+  var shares = List<Int>(), spare = 99 - draws.size
+  for draw in draws {
+    extra = Int(draw) % (spare + 1)
+    shares.push(1 + extra)
+    spare -= extra
+  }
+
+  shares + [1 + spare]
+}
+
+// The page has nothing to show if raking gives up.
+test "the survey can be raked to any targets in between" (ages: [u8; 3], regions: [u8; 4]) {
+  set_time_limit(120s)
+  entered =
+    Targets.from_percents(shares_from(ages) + shares_from(regions)) else panic("they add up")
+  expect rake(survey(), entered) is not none
+}

@@ -11,6 +11,12 @@ pub data Target { key answer: Answer, percent: Percent }
 
 pub type Targets { pub readonly all: List<Target> }
   claim total_for(@all, :age) == 100 and total_for(@all, :region) == 100
+  // Raking only promises to match the targets that it's given, so none may be missing.
+  claim every answer: Answer {
+    if answer.question is :age | :region {
+      any target in @all { target.answer == answer }
+    }
+  }
 
 fn total_for(targets: [Target], question: Question) -> Int {
   targets.filter(target => target.answer.question == question).sum(target => Int(target.percent))
@@ -18,6 +24,11 @@ fn total_for(targets: [Target], question: Question) -> Int {
 
 // Takes a percentage for each of `weighting_answers`. It's none unless each question's make 100.
 pub fn Targets.from_percents(percents: [Int]) -> Targets? {
+  claim if result is some(targets) {
+    targets.all.map(target => target.answer) == weighting_answers
+      and targets.all.map(target => Int(target.percent)) == percents
+  }
+
   if percents.size != weighting_answers.size { return none }
   var all = List<Target>()
   for index, answer in weighting_answers {
