@@ -2,7 +2,8 @@
 // of the whole sample, and work out from the ticks alone what each cut ought to show.
 import csv
 import test_tabs { BrowserTab, css, open_tab }
-import ./reading { pick }
+import ./format
+import ./reading { on_card, pick }
 import ./rules/person { Person }
 
 with test_tabs
@@ -61,4 +62,76 @@ test "raking again during a cut gives the weights that it would without one" {
   tab.click("Respondents")
   fans = invention.survey().filter(form => form.ticks.has(:comedy))
   expect download_weights(tab) == fans.map(form => whole[form.id - 1])
+}
+
+fn weighted_forms(weighting: Str) -> List<Person> {
+  whole = download_weights(open_tab("/?section=respondents&{weighting}"))
+  invention.survey().map(form => {
+    weight = whole[form.id - 1].1.replace(".", "").to_int() else panic("a weight is a number")
+    Person { ..form, weight }
+  })
+}
+
+fn ticking(forms: [Person], answer: Answer) -> List<Person> {
+  forms.filter(form => form.ticks.has(answer))
+}
+
+fn answering(forms: [Person], question: Question) -> List<Person> {
+  forms.filter(form => form.ticks.any(tick => tick.question == question))
+}
+
+fn share_of(base: [Person], answer: Answer) -> F64 {
+  F64(ticking(base, answer).sum(form => form.weight)) / F64(base.sum(form => form.weight))
+}
+
+fn effective(base: [Person]) -> Int {
+  if base.is_empty() { return 0 }
+  base.sum(form => form.weight).pow(2) / base.sum(form => form.weight * form.weight)
+}
+
+fn base_lines(forms: [Person], question: Question) -> List<Text> {
+  base = answering(forms, question)
+  asked = match question {
+    :doubts => ticking(forms, :would_not_buy).size
+    :app => ticking(forms, :by_app).size
+    else => forms.size
+  }
+
+  [
+    "Base: {base.size.with_commas()} answered (effective {effective(base).with_commas()})",
+    "{asked - base.size} skipped",
+    "{forms.size - asked} not asked",
+  ].filter(line => not line.starts_with("0 "))
+}
+
+test "every card shows its cut's counts and bases, and shares from the whole sample's weights" {
+  set_time_limit(120s)
+  weighting = each(weightings)
+  forms = weighted_forms(weighting)
+  var marks_seen = 0
+  for answers in cuts {
+    tab = open_tab("/?{weighting}&cut={answers.map(answer => answer.name).join(".")}")
+    for question in Question.all {
+      rest = answers.filter(answer => answer.question != question)
+      inside = forms.filter(form => is_picked(form, rest))
+      ours = answering(inside, question)
+      theirs = answering(forms.filter(form => not is_picked(form, rest)), question)
+      listed = Answer.all.filter(answer => answer.question == question)
+      expect on_card(tab, question, ".base li") == base_lines(inside, question)
+      expect on_card(tab, question, ".count") == listed.map(it => "{ticking(ours, it).size}")
+      expect on_card(tab, question, ".share")
+        == listed.map(it => format.percent(share_of(ours, it)))
+      for index, mark in on_card(tab, question, ".mark") {
+        if mark.is_empty() { continue }
+        (share, against) = (share_of(ours, listed[index]), share_of(theirs, listed[index]))
+        expect effective(ours) >= 30 and effective(theirs) >= 30
+        expect mark == "{if share > against { "▲" } else { "▼" }} vs {format.percent(against)}"
+        marks_seen += 1
+      }
+    }
+
+    tab.close()
+  }
+
+  expect marks_seen > 0
 }

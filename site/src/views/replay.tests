@@ -51,3 +51,21 @@ test "the dots start out equal, and grow with each step's weights" {
   tab.type("Step", "1")
   expect tab.attribute(young_person, "r") == "3.38"
 }
+
+// One dot in every fifty, which takes in all four ages.
+fn radii(tab: BrowserTab) -> List<Text?> {
+  List.filled_by(
+    24,
+    index => tab.attribute(css(".crowd circle:nth-of-type({1 + index * 50})"), "r"),
+  )
+}
+
+test "the replay ends on the dots that the results have" {
+  tab = open_tab(each("/", "/?targets=5.10.15.70.10.10.10.30.40"))
+  in_use = radii(tab)
+  tab.click("Weighting")
+  expect radii(tab) != in_use
+  tab.click("Play")
+  wait(20s)
+  expect radii(tab) == in_use
+}
