@@ -37,16 +37,28 @@ pub data Proportion { part: Tally, base: Tally }
 
 pub fn Proportion.estimate(self, confidence: Confidence) -> Estimate? {
   claim (result is none) == (@base.count == 0)
+  claim if result is some(found) { identical(some(found.share), @share()) }
 
   interval(try @share(), @base.effective_size(), confidence)
 }
 
+// The share is the part out of the whole, apart from rounding.
+spec fn is_fraction(share: F64, part: F64, whole: F64) -> Bool {
+  (share * whole - part).abs() <= part * 1e-12 + 1e-12
+}
+
 pub fn Proportion.share(self) -> F64? {
+  claim (result is none) == (@base.count == 0)
+  claim if result is some(share) { is_fraction(share, F64(@part.weight), F64(@base.weight)) }
+
   if @base.count == 0 { return none }
   F64(@part.weight) / F64(@base.weight)
 }
 
 pub fn Proportion.unweighted_share(self) -> F64? {
+  claim (result is none) == (@base.count == 0)
+  claim if result is some(share) { is_fraction(share, F64(@part.count), F64(@base.count)) }
+
   if @base.count == 0 { return none }
   F64(@part.count) / F64(@base.count)
 }
