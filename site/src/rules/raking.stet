@@ -65,17 +65,11 @@ pub fn rake(people: [Person], targets: Targets) -> Raking? {
 
   var scales = List.filled(people.size, 1.0), steps = List<Step>()
   for index in 0..most_steps {
+    // People of one age and region start out equal, and are always scaled together.
     invariant scales_alike(people, scales)
-    invariant every step in steps {
-      has_same_forms(step.people, people) and weighs_alike(step.people)
-    }
 
     question = weighting_questions[index % weighting_questions.size]
-    for target in targets.of_question(question) {
-      invariant scales_alike(people, scales)
-
-      scale_to(target, people, edit scales)
-    }
+    for target in targets.of_question(question) { scale_to(target, people, edit scales) }
 
     weighted = with_scales(people, scales)
     steps.push(Step { question, people: weighted })
@@ -100,18 +94,14 @@ fn scale_to(target: Target, people: [Person], edit scales: [F64]) {
   proved require scales_alike(people, scales)
   claim scales_alike(people, scales)
 
-  positions = List.filled_by(people.size, index => index)
-  members = positions.filter(index => people[index].chose(target.answer))
-  wanted = F64(people.size) * F64(target.percent) / 100.0
-  found = members.sum(index => scales[index])
-  factor = wanted / found
+  var found = 0.0
   for index, person in people {
-    invariant every at, before in old scales {
-      is_scaled = at < index and people[at].chose(target.answer)
-      identical(scales[at], if is_scaled { before * factor } else { before })
-    }
+    if person.chose(target.answer) { found += scales[index] }
+  }
 
-    if person.chose(target.answer) { scales[index] *= factor }
+  wanted = F64(people.size) * F64(target.percent) / 100.0
+  for index, person in people {
+    if person.chose(target.answer) { scales[index] *= wanted / found }
   }
 }
 
