@@ -74,6 +74,11 @@ fn proportion(people: [Person], answer: Answer, base: Tally) -> Proportion {
   // No answer can come out at more than 100%.
   claim result.part.count <= base.count and result.part.weight <= base.weight
 
+  // That's because whoever chose it is in the base.
+  prove every person in people {
+    if person.chose(answer) { person.outcome(answer.question) == :answered }
+  }
+
   Proportion { part: tally(people, person => person.chose(answer)), base }
 }
 
