@@ -22,20 +22,27 @@ only been tried in Chromium.
 
 ## The rules that it keeps
 
-The proofs are about the code in site/src/rules, for any people, weights and cut, and for calls
-that return. That the views pass it the right people, and draw what it gives back, is only tested.
+The proofs are about the code in site/src/rules, for any people, weights, cut and targets. They cover
+calls that return: a sample weighing more than about 300,000 people would overflow, and panic. They
+stop at the page. That it passes this code the right people and settings, and draws what comes back,
+is only tested.
 
 | Rule | Proved | Only tested |
 |-|-|-|
-| People who were never asked a question stay out of its base. | A base is exactly the people in the group who were asked and answered, each counted once however many answers they gave. With those who skipped and those never asked, they make up the group. No answer outweighs its base. | Which questions are follow-ups, and dividing to get a share. |
-| Filtering never changes anyone's weight. | A cut puts each person, unchanged, in the group or among the others. Every total for a question is the sum of the weights that its people came with. | Which people a cut picks, and that the page rakes the whole sample and not the group. |
-| The exact unweighted count is always shown. | An answer's count is the number of people in the group who chose it. | That every answer is listed and drawn with its count, and that the group's stays in view. |
-| No difference is marked when the effective sample is too small. | A marked answer has an effective sample of at least 30 on both sides, and so at least 30 real people. A comparison is refused as too small in no other case. | Which of the remaining differences are marked. |
-| Margins widen with the weights. | The effective count is Kish's, rounded down, and is never more than the real count. | The margins themselves, against published intervals, and by how often they cover the truth in 100 invented surveys. |
-| Age and region match the known shares. | Raking changes nothing but weights. The match is checked on every call: weights are given out only if every share is within 0.01 points of its target. | That raking finds such weights, even for the most lopsided targets. |
+| A click recuts every other question for those people. | A cut picks exactly the people who gave one of the clicked answers to each clicked question, in whatever order they were clicked. A question's figures are for the cut less that question's own answers, and that's the cut they report. | Keeping the cut in the address, and the words that describe it. |
+| People who were never asked a question stay out of its base. | A base is exactly the people who were asked and answered, each counted once however many answers they gave. The skipped and not-asked counts are exact, and the three make up the group. So it is for everyone else. A tick under "Why no pass" counts only after "No", and one under "Using the app" only after "In the app". A share is its answer's weight out of its base's, apart from rounding, and no answer outweighs its base. | Writing a share as a percentage. |
+| Filtering never changes anyone's weight. | A cut puts each person, unchanged, in the group or among the others. Every total for a question is the sum of the weights that its people came with. | That the page rakes the whole sample and not the group. Every member's weight is read back in five cuts, under the default targets, custom ones and none. |
+| The exact unweighted count is always shown. | Every answer has a row, whose count is the number of people in the group who chose it. Each line of "How they differ from the rest" and "What weighting changes" is one of those rows, with that row's shares. | That the cards and both lists draw those counts, and that the group's stays in view. |
+| No difference is marked when the effective sample is too small. | A marked answer, on a card or in "How they differ from the rest", has an effective sample of at least 30 on both sides, and so at least 30 real people. That list takes nothing from a card that shows a wider group. A comparison is refused as too small in no other case. | That the page draws no other marks, and the reason that it gives for having none. |
+| Marks show clear differences from everyone else. | ▲ goes only on a weighted share that's above everyone else's, and ▼ only on one below. "How they differ from the rest" is empty only if none of the group's cards has a mark. | Whether a gap is wide enough to mark, against a slow model. Which answers the two lists choose, and their order. |
+| Margins widen with the weights. | The effective count is Kish's, rounded down, and is never more than the real count. | The margins themselves, against published intervals and the slow model, and by how often they cover the truth in 100 invented surveys. That uneven weights widen them. |
+| Raking makes age and region match the known shares. | Every age and region has the target that was given for it. Each step changes nothing but weights, and gives the same weight to any two people of the same age and region. The last step has exactly the weights that are given out. | That each step's weights are those of a textbook raking, and that it finds a match, for generated targets and the most lopsided ones. That the replay draws those steps. |
 
-The figures that the page tests expect come from a separate calculation on the same forms. One test
-also works out a group's shares and counts again from its downloaded CSV.
+The match itself is checked on every call: raking gives out weights only if every share is within
+0.01 points of its target. What's proved is that the check is right, and can't be skipped.
+
+Most figures that the page tests expect come from a separate calculation on the same forms. The tests
+in site/src/survey.tests work out their own, for every card, from the ticks and the downloaded weights.
 
 ## What the brief left open
 
@@ -45,6 +52,8 @@ also works out a group's shares and counts again from its downloaded CSV.
   isn't cut by its own answers, and its card says who it's showing.
 - "Everyone else" is every respondent outside the group, even one who skipped the clicked question
   or was never asked it.
+- "Always shown" means that each of the group's shares has its count beside it. For everyone else, a
+  card gives the base, and **Figures** gives each answer's count.
 - "Too small" is an effective sample under 30 on either side, judged for each question.
 - A margin is the longer arm of a Wilson interval on the effective sample, and marks use Newcombe's
   test. Kish's formula ignores the precision that raking gains, so margins are a little cautious for
