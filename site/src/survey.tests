@@ -37,19 +37,18 @@ test "everyone keeps their weight in each cut, whether it's clicked or loaded fr
   tab = open_tab("/?section=respondents&{each(weightings)}")
   whole = download_weights(tab)
   expect whole.map(row => row.0) == forms.map(form => "{form.id}")
-  for answers in cuts {
-    kept = forms.filter(form => is_picked(form, answers)).map(form => whole[form.id - 1])
-    tab.click("Results")
-    for answer in answers { pick(tab, answer) }
+  answers = each(cuts)
+  kept = forms.filter(form => is_picked(form, answers)).map(form => whole[form.id - 1])
+  tab.click("Results")
+  for answer in answers { pick(tab, answer) }
 
-    tab.click("Respondents")
-    expect download_weights(tab) == kept
-    expect tab.texts(css(".weight"))[..10] == kept[..10].map(row => row.1)
-    tab.reload()
-    expect download_weights(tab) == kept
-    tab.click("Show everyone")
-    expect download_weights(tab) == whole
-  }
+  tab.click("Respondents")
+  expect download_weights(tab) == kept
+  expect tab.texts(css(".weight"))[..10] == kept[..10].map(row => row.1)
+  tab.reload()
+  expect download_weights(tab) == kept
+  tab.click("Show everyone")
+  expect download_weights(tab) == whole
 }
 
 test "raking again during a cut gives the weights that it would without one" {
