@@ -18,32 +18,46 @@ test "far too many older customers answered" {
   expect survey().count(person => person.chose(:from_60)) > 2 * 228
 }
 
-fn true_share_of_buyers() -> F64 {
+fn true_share(answer: Answer, cut: Cut) -> F64 {
   var rng = random.new(0)
   customers = List.filled_by(20_000, id => fill_in_form(invite(id, edit rng), edit rng))
-  answered = customers.count(customer => customer.outcome(:pass) == :answered)
-  F64(customers.count(customer => customer.chose(:would_buy))) / F64(answered)
+  base = customers.filter(it => cut.includes(it) and it.outcome(answer.question) == :answered)
+  F64(base.count(customer => customer.chose(answer))) / F64(base.size)
 }
 
-fn margin_covers(truth: F64, people: [Person]) -> Bool {
-  buyers = summarize(people, Cut {}, :pass, :usual).rows[0].group
-  buyers.estimate(:usual) is some(found) and found.low <= truth <= found.high
+fn margin_covers(truth: F64, people: [Person], answer: Answer, cut: Cut) -> Bool {
+  rows = summarize(people, cut, answer.question, :usual).rows
+  row = rows.first_where(it => it.answer == answer) else panic("every answer has a row")
+  row.group.estimate(:usual) is some(found) and found.low <= truth <= found.high
 }
 
 // Since the customers are invented, the right answer is known, and the whole method can be checked.
 test "over 100 surveys, weighted margins cover the truth, and unweighted ones hardly ever do" {
   set_time_limit(120s)
-  truth = true_share_of_buyers()
+  truth = true_share(:would_buy, Cut {})
   var weighted_hits = 0, unweighted_hits = 0
   for seed in 1..=100 {
     people = invent_respondents(500, seed)
     raking = rake(people, customer_records) else panic("it can be raked")
-    if margin_covers(truth, raking.people) { weighted_hits += 1 }
-    if margin_covers(truth, people) { unweighted_hits += 1 }
+    if margin_covers(truth, raking.people, :would_buy, Cut {}) { weighted_hits += 1 }
+    if margin_covers(truth, people, :would_buy, Cut {}) { unweighted_hits += 1 }
   }
 
   expect weighted_hits >= 92
   expect unweighted_hits <= 5
+}
+
+test "the margin covers the truth for the few, heavily weighted young among tea drinkers" {
+  set_time_limit(120s)
+  cut = Cut { answers: [:hot_drink] }
+  truth = true_share(:under_30, cut)
+  var hits = 0
+  for seed in 1..=100 {
+    raking = rake(invent_respondents(1_200, seed), customer_records) else panic("it can be raked")
+    if margin_covers(truth, raking.people, :under_30, cut) { hits += 1 }
+  }
+
+  expect hits >= 90
 }
 
 // Shares of at least 1% each, with all that's left over given to one of them.
