@@ -178,3 +178,53 @@ test "uneven weights always widen the margin of a share, and even ones leave it 
     expect found.margin() > unweighted.margin()
   }
 }
+
+// A survey of 150 people, each of whom has the same chance of being a buyer. With under a tenth on
+// either side, there are so few results that even an unweighted interval's coverage jumps about.
+type Chance = Int where 10 <= it <= 90
+data Design { percent_buying: Chance, buyer_weight: Multiple, rest_weight: Multiple }
+
+// Every result that the survey could have, with its probability.
+fn Design.results(self) -> List<(Proportion, F64)> {
+  buying = F64(@percent_buying) / 100.0
+  var results = List<(Proportion, F64)>(), chance = (1.0 - buying).pow(150.0)
+  for buyers in 0..=150 {
+    side = Side {
+      buyers,
+      rest: 150 - buyers,
+      buyer_weight: @buyer_weight,
+      rest_weight: @rest_weight,
+    }
+
+    results.push((side.proportion(), chance))
+    chance *= F64(150 - buyers) / F64(buyers + 1) * buying / (1.0 - buying)
+  }
+
+  results
+}
+
+// These two tests use no formula for a margin, so they can tell when the formula is the wrong one.
+test "a 95% interval covers the truth that often, whoever has the heavier weight" (design: Design) {
+  buying = design.percent_buying * design.buyer_weight
+  truth = F64(buying) / F64(buying + (100 - design.percent_buying) * design.rest_weight)
+  var covered = 0.0
+  for (seen, chance) in design.results() {
+    if seen.estimate(:usual) is some(found) and found.low <= truth <= found.high {
+      covered += chance
+    }
+  }
+
+  expect covered >= 0.935
+}
+
+test "two groups that don't differ get a mark at most about one time in twenty" (design: Design) {
+  likely = design.results().filter(result => result.1 > 1e-6)
+  var marked = 0.0
+  for (group, ours) in likely {
+    for (others, theirs) in likely {
+      if compare(group, others, :usual).is_marked { marked += ours * theirs }
+    }
+  }
+
+  expect marked <= 0.06
+}
