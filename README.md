@@ -56,8 +56,9 @@ in site/src/survey.tests work out their own, for every card, from the ticks and 
   card gives the base, and **Figures** gives each answer's count.
 - "Too small" is an effective sample under 30 on either side, judged for each question.
 - A margin is the longer arm of a Wilson interval on the effective sample, and marks use Newcombe's
-  test. Kish's formula ignores the precision that raking gains, so margins are a little cautious for
-  answers that follow age closely. The shares that raking sets say "fixed" in place of a margin.
+  test. Where a share's own variance is larger than Kish's formula says, as for a rare answer from
+  heavily weighted people, both use that variance. The shares that raking sets say "fixed" in place
+  of a margin.
 - Each answer is tested alone, with no correction for making many comparisons.
 - Weights aren't trimmed, since the totals then might not match. They're kept to four decimals.
 

@@ -39,7 +39,17 @@ pub fn Proportion.estimate(self, confidence: Confidence) -> Estimate? {
   claim (result is none) == (@base.count == 0)
   claim if result is some(found) { identical(some(found.share), @share()) }
 
-  interval(try @share(), @base.effective_size(), confidence)
+  interval(try @share(), @effective_size(), confidence)
+}
+
+// How many people of equal weight would give this share as precisely. Kish's size for the base
+// takes it that weights have nothing to do with answers. But a rare answer from heavily weighted
+// people is shakier than that, so the share's own variance is used wherever it's the larger.
+fn Proportion.effective_size(self) -> F64 {
+  if @part.count == 0 or @part.count == @base.count { return @base.effective_size() }
+  odds = F64(@part.weight) / F64(@base.weight - @part.weight)
+  spread = F64(@part.squares) / odds + F64(@base.squares - @part.squares) * odds
+  min(@base.effective_size(), F64(@base.weight) * F64(@base.weight) / spread)
 }
 
 // The share is the part out of the whole, apart from rounding.

@@ -111,10 +111,18 @@ fn search_for_end(seen: F64, size: F64, z: F64, limit: F64) -> F64 {
 
 fn Side.plain_estimate(self, z: F64) -> Estimate {
   share = F64(@buyers * @buyer_weight) / F64(@whole())
+
+  // The share's variance is the sum of the squares of each person's pull on it.
+  pulls = List.filled(@buyers, F64(@buyer_weight) * (1.0 - share) / F64(@whole()))
+    + List.filled(@rest, F64(@rest_weight) * share / F64(@whole()))
+  variance = pulls.sum(pull => pull * pull)
+  var size = @plain_size()
+  if variance > share * (1.0 - share) / size { size = share * (1.0 - share) / variance }
+
   Estimate {
     share,
-    low: search_for_end(share, @plain_size(), z, 0.0),
-    high: search_for_end(share, @plain_size(), z, 1.0),
+    low: search_for_end(share, size, z, 0.0),
+    high: search_for_end(share, size, z, 1.0),
   }
 }
 

@@ -37,7 +37,7 @@ test "without weights the pass looks unwanted, the margins narrow and the counts
 test "more confidence widens the margins, and takes away the weaker marks" {
   tab = open_tab("/")
   tab.type("Confidence", "99% confidence")
-  expect on_card(tab, :pass, ".margin") == ["±4.7", "±4.3", "±4.6"]
+  expect on_card(tab, :pass, ".margin") == ["±4.8", "±4.4", "±4.6"]
   tab.click("Raw")
   pick(tab, :islands)
   expect on_card(tab, :pass, ".mark") == ["", "", ""]

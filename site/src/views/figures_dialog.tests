@@ -20,11 +20,11 @@ test "with nobody else to compare, those columns are left out" {
   tab = open_tab("/")
   tab.click("Figures for Monthly pass")
   expect tab.texts(css("dialog tbody tr > *"))[..6]
-    == ["Yes", "359", "30.8%", "41.4%", "37.9–44.9%", "Maybe"]
+    == ["Yes", "359", "30.8%", "41.4%", "37.8–45.1%", "Maybe"]
 }
 
 test "the intervals follow the chosen confidence" {
   tab = open_tab("/?confidence=99")
   tab.click("Figures for Monthly pass")
-  expect tab.is_visible("99% interval") and tab.is_visible("36.8–46.1%")
+  expect tab.is_visible("99% interval") and tab.is_visible("36.7–46.2%")
 }

@@ -39,8 +39,9 @@ pub view Method() {
       example={Settings { section: :weighting }}
     >
       "Uneven weights make a sample act like a smaller one, called the effective sample (Kish's "
-      "formula). Each whisker is a Wilson interval on that size, and the ± is its longer arm, in "
-      "percentage points. The shares that raking sets are “fixed”, and have no margin."
+      "formula). Each whisker is a Wilson interval on that size, or on a smaller one if the answer "
+      "rests on heavily weighted people. The ± is its longer arm, in percentage points. The shares "
+      "that raking sets are “fixed”, and have no margin."
     </Topic>
     <Topic
       title="Marks"

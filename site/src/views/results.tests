@@ -6,7 +6,7 @@ with test_tabs
 test "each answer has its weighted share, its margin and its exact count" {
   tab = open_tab("/")
   expect on_card(tab, :pass, ".share") == ["41%", "25%", "34%"]
-  expect on_card(tab, :pass, ".margin") == ["±3.6", "±3.2", "±3.5"]
+  expect on_card(tab, :pass, ".margin") == ["±3.7", "±3.3", "±3.5"]
   expect on_card(tab, :pass, ".count") == ["359", "261", "545"]
   expect on_card(tab, :pass, ".base li") == ["Base: 1,165 answered (effective 744)", "35 skipped"]
 }
@@ -28,7 +28,7 @@ test "clicking an answer recuts the other questions, and marks the clear differe
   tab = open_tab("/")
   pick(tab, :under_30)
   expect on_card(tab, :pass, ".share") == ["64%", "26%", "11%"]
-  expect on_card(tab, :pass, ".margin") == ["±8.7", "±8.3", "±6.6"]
+  expect on_card(tab, :pass, ".margin") == ["±8.7", "±8.3", "±6.8"]
   expect on_card(tab, :pass, ".count") == ["85", "35", "13"]
   expect on_card(tab, :pass, ".mark") == ["▲ vs 33%", "", "▼ vs 43%"]
   expect on_card(tab, :pass, ".compared") == ["Compared with 1,032 others who answered."]

@@ -15,7 +15,7 @@ test "new targets change the shares and margins, leave the counts, and are flagg
   tab.click("Results")
   expect headcount(tab) == "1,200 people effective 938"
   expect on_card(tab, :pass, ".share") == ["37%", "24%", "39%"]
-  expect on_card(tab, :pass, ".margin") == ["±3.2", "±2.9", "±3.2"]
+  expect on_card(tab, :pass, ".margin") == ["±3.3", "±2.9", "±3.2"]
   expect on_card(tab, :pass, ".count") == ["359", "261", "545"]
   tab.click("Custom targets")
   tab.click("Restore the records")

@@ -21,7 +21,7 @@ pub view WeightsPanel() {
     <div>
       <h2>"The weights, and what they cost"</h2>
       <p class="note">
-        "The more unevenly people count, the less the sample tells us, so every margin widens."
+        "The more unevenly people count, the less the sample tells us, so margins widen."
       </p>
     </div>
     <Cost
