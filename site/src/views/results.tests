@@ -95,3 +95,10 @@ test "the strip under a card is to scale, and only a card with a small base is h
 
   expect tab.count(css(".shaky")) == 1 and tab.count(css("#question-doubts .shaky")) == 1
 }
+
+test "a card with too few for marks still says how many people are behind everyone else's marker" {
+  // Only 14 islanders rated the app.
+  tab = open_tab("/?cut=capital.north.coast.valleys")
+  expect tab.count(css("#question-app .others")) == 4
+  expect on_card(tab, :app, ".compared").any(line => line.contains(" 14 "))
+}
