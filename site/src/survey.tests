@@ -103,6 +103,14 @@ fn base_lines(forms: [Person], question: Question) -> List<Text> {
   ].filter(line => not line.starts_with("0 "))
 }
 
+fn others_lines(base: [Person]) -> List<Text> {
+  match base.size {
+    0 => []
+    1 => ["Compared with 1 other who answered."]
+    else => ["Compared with {base.size.with_commas()} others who answered."]
+  }
+}
+
 test "every card shows its cut's counts and bases, and shares from the whole sample's weights" {
   set_time_limit(120s)
   weighting = each(weightings)
@@ -117,6 +125,7 @@ test "every card shows its cut's counts and bases, and shares from the whole sam
       theirs = answering(forms.filter(form => not is_picked(form, rest)), question)
       listed = Answer.all.filter(answer => answer.question == question)
       expect on_card(tab, question, ".base li") == base_lines(inside, question)
+      expect on_card(tab, question, ".compared") == others_lines(theirs)
       expect on_card(tab, question, ".count") == listed.map(it => "{ticking(ours, it).size}")
       expect on_card(tab, question, ".share")
         == listed.map(it => format.percent(share_of(ours, it)))
