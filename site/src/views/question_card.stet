@@ -59,13 +59,12 @@ view Caveats(summary: Summary) {
     if summary.cut != survey.cut {
       <p class="scope">"{summary.cut.describe()}. A question isn't cut by its own answers."</p>
     }
-    if shortage(summary) is some(reason) {
-      <p class="warning">{reason}</p>
-    } else if summary.others.people() > 0 {
+    if summary.others.base.count > 0 {
       <p class="compared">
-        "Compared with {summary.others.base.count.with_commas()} others who answered."
+        "Compared with {summary.others.base.count.with_noun("other")} who answered."
       </p>
     }
+    if shortage(summary) is some(reason) { <p class="warning">{reason}</p> }
   </div>
 }
 
