@@ -42,6 +42,9 @@ test "each difference has the number of forms with that tick, in the group and o
   })
 }
 
+const nothing_compared = "Nothing was compared, since no question has an effective sample of 30 "
+  + "both in this group and outside it."
+
 test "a group with nothing marked has a reason in place of findings" {
   (answers, reason) = each(
     (
@@ -53,7 +56,9 @@ test "a group with nothing marked has a reason in place of findings" {
       "under_30.from_30.from_45.from_60",
       "That's everyone, so there's nobody to compare them with.",
     ),
-    ("capital.north.coast.valleys", "No clear difference can be shown."),
+    ("capital.north.coast.valleys", nothing_compared),
+    ("under_30.coast", nothing_compared),
+    ("good", "No clear difference can be shown."),
   )
   tab = open_tab("/?cut={answers}")
   expect tab.texts(css(".findings p")) == [reason]

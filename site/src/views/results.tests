@@ -102,3 +102,11 @@ test "a card with too few for marks still says how many people are behind everyo
   expect tab.count(css("#question-app .others")) == 4
   expect on_card(tab, :app, ".compared").any(line => line.contains(" 14 "))
 }
+
+test "when hundreds of others answered, a card blames their effective sample and not their number" {
+  tab = open_tab("/?cut=from_60.north&targets=80.10.5.5.10.10.5.5.70")
+  expect on_card(tab, :pass, ".caveats p") == [
+    "Compared with 1,039 others who answered.",
+    "Their effective sample is under 30, so nothing is marked.",
+  ]
+}
