@@ -10,10 +10,12 @@ with test_tabs
 
 const weightings: List<Text> = ["weights=on", "targets=5.10.15.70.10.10.10.30.40", "weights=off"]
 
-// They cover an age, a region, several answers to one question, three questions, and a follow-up.
+// They cover an age, a region, nearly everyone, several answers to one question, three questions,
+// and a follow-up.
 const cuts: List<List<Answer>> = [
   [:from_60],
   [:islands],
+  [:capital, :north, :coast, :valleys],
   [:horror, :comedy],
   [:under_30, :north, :from_45, :popcorn],
   [:too_dear],
@@ -111,6 +113,12 @@ fn others_lines(base: [Person]) -> List<Text> {
   }
 }
 
+fn warnings(ours: [Person], theirs: [Person]) -> List<Text> {
+  if effective(ours) < 30 { return ["Effective sample under 30, so nothing is marked."] }
+  if theirs.is_empty() or effective(theirs) >= 30 { return [] }
+  ["Their effective sample is under 30, so nothing is marked."]
+}
+
 test "every card shows its cut's counts and bases, and shares from the whole sample's weights" {
   set_time_limit(120s)
   weighting = each(weightings)
@@ -126,6 +134,7 @@ test "every card shows its cut's counts and bases, and shares from the whole sam
       listed = Answer.all.filter(answer => answer.question == question)
       expect on_card(tab, question, ".base li") == base_lines(inside, question)
       expect on_card(tab, question, ".compared") == others_lines(theirs)
+      expect on_card(tab, question, ".warning") == warnings(ours, theirs)
       expect on_card(tab, question, ".count") == listed.map(it => "{ticking(ours, it).size}")
       expect on_card(tab, question, ".share")
         == listed.map(it => format.percent(share_of(ours, it)))

@@ -1,7 +1,8 @@
 // The few figures that are most worth a look, with at most one from each question.
 import ./cut { Cut }
-import ./estimate { points_the_right_way }
+import ./estimate { is_large_enough, points_the_right_way }
 import ./summary { Row, Summary }
+import ./tally { Tally }
 import ./targets { weighting_questions }
 
 // A row from one of the cards, with its share and the other share that it stands out from.
@@ -42,6 +43,34 @@ pub fn differences(summaries: [Summary], cut: Cut) -> List<Finding> {
     if not row.verdict.is_marked { return none }
     finding(row, try row.others.share())
   })
+}
+
+pub type Reason = nobody | nobody_else | small_group | small_bases | no_clear_gap
+
+// Why a group has no differences to list.
+pub fn why_nothing_differs(
+  summaries: [Summary],
+  cut: Cut,
+  group: Tally,
+  everyone: Tally,
+) -> Reason {
+  // A reader takes "no clear difference" to mean that one was looked for.
+  claim (result == :no_clear_gap) == any summary in summaries {
+    summary.cut == cut
+      and summary.group.base.effective_count() >= 30
+      and summary.others.base.effective_count() >= 30
+  }
+
+  claim match result {
+    :nobody => group.count == 0
+    :nobody_else => group.count == everyone.count
+    :small_group => group.effective_count() < 30
+    else => true
+  }
+
+  if group.count == 0 { return :nobody }
+  if group.count == everyone.count { return :nobody_else }
+  if is_large_enough(group) { :no_clear_gap } else { :small_group }
 }
 
 // The answers that weighting moves furthest, apart from the ones that it sets.

@@ -1,6 +1,6 @@
 // What stands out about the group, or else what the weights do to the whole sample.
 import ../format
-import ../rules/estimate { is_large_enough, least_effective_count }
+import ../rules/estimate { least_effective_count }
 import ../rules/findings { Finding }
 import ../survey
 
@@ -45,17 +45,15 @@ view Differences() {
 }
 
 fn why_nothing_differs() -> Text {
-  if survey.group.count == 0 {
-    return "Nobody gave all of these answers. Try taking one away."
+  match findings.why_nothing_differs(survey.summaries, survey.cut, survey.group, survey.everyone) {
+    :nobody => "Nobody gave all of these answers. Try taking one away."
+    :nobody_else => "That's everyone, so there's nobody to compare them with."
+    :small_group => "This group has an effective sample of only {survey.group.effective_count()}. "
+      + "It takes {least_effective_count} before a difference is marked."
+    :small_bases => "Nothing was compared, since no question has an effective sample of "
+      + "{least_effective_count} both in this group and outside it."
+    :no_clear_gap => "No clear difference can be shown."
   }
-
-  if survey.group.count == survey.everyone.count {
-    return "That's everyone, so there's nobody to compare them with."
-  }
-
-  if is_large_enough(survey.group) { return "No clear difference can be shown." }
-  "This group has an effective sample of only {survey.group.effective_count()}. "
-    + "It takes {least_effective_count} before a difference is marked."
 }
 
 // A line has to be given `counts`, the exact numbers of people behind its shares.
