@@ -68,9 +68,14 @@ pub fn why_nothing_differs(
     else => true
   }
 
+  compared = summaries.any(it => {
+    it.cut == cut and is_large_enough(it.group.base) and is_large_enough(it.others.base)
+  })
+
+  if compared { return :no_clear_gap }
   if group.count == 0 { return :nobody }
   if group.count == everyone.count { return :nobody_else }
-  if is_large_enough(group) { :no_clear_gap } else { :small_group }
+  if is_large_enough(group) { :small_bases } else { :small_group }
 }
 
 // The answers that weighting moves furthest, apart from the ones that it sets.

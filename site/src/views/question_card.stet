@@ -80,7 +80,7 @@ fn shortage(summary: Summary) -> Text? {
 
   if others.people() == 0 or is_large_enough(others.base) { return none }
   if others.not_asked == others.people() { return "Nobody else was asked, so nothing is marked." }
-  "Too few others answered, so nothing is marked."
+  "Their effective sample is under {least_effective_count}, so nothing is marked."
 }
 
 view Base(response: Response) {

@@ -71,7 +71,7 @@ test "a card says why it has no shares or no marks" {
     ("by_phone", "None of these people were asked this."),
     ("by_app", "Nobody else was asked, so nothing is marked."),
     ("islands", "Effective sample under 30, so nothing is marked."),
-    ("capital.north.coast.valleys", "Too few others answered, so nothing is marked."),
+    ("capital.north.coast.valleys", "Their effective sample is under 30, so nothing is marked."),
     ("under_30.by_phone", "Nobody is in this group."),
   )
   expect on_card(open_tab("/?cut={answers}"), :app, ".warning") == [reason]
