@@ -13,3 +13,10 @@ test "the examples show what they promise" {
   tab.click("See a fluke among comedy fans")
   expect tab.texts(css(".finding .label")) == ["Fairly hard"]
 }
+
+test "following an example keeps the targets that the reader entered" {
+  tab = open_tab("/?section=method&targets=18.30.23.29.34.24.20.16.6")
+  tab.click("See what the weights cost")
+  tab.click("Weighting")
+  expect tab.value("18–29") == "18"
+}

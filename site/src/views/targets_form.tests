@@ -54,3 +54,11 @@ test "raking again in the middle of the replay starts it afresh" {
   wait(3s)
   expect tab.texts(css("#balance-age .reading"))[0] == "11.42% target 18%"
 }
+
+test "half-entered targets are still there after a look at the results" {
+  tab = open_tab("/?section=weighting")
+  tab.type("18–29", "18")
+  tab.click("Results")
+  tab.click("Weighting")
+  expect tab.value("18–29") == "18"
+}
