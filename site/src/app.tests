@@ -23,3 +23,22 @@ test "nothing breaks when someone clicks around at random" {
   set_time_limit(120s)
   open_tab("/?section={each(Section.all).name}").run_random_steps(25)
 }
+
+test "no section or link loses targets, whether they're in use or only typed" {
+  set_time_limit(120s)
+  (targets, young) = each(("", "28%"), ("18.30.23.29.34.24.20.16.6", "18%"))
+  tab = open_tab("/?section=weighting&targets={targets}")
+  tab.type("Islands", "9")
+  tab.type("Coast", "")
+  for section in Section.all {
+    tab.click(section.label)
+    for link in tab.texts(css("a")) {
+      tab.click(link)
+      tab.click(section.label)
+    }
+
+    tab.click("Weighting")
+    expect tab.texts(css("#balance-age .reading"))[0] == "11.42% target {young}"
+    expect (tab.value("Islands"), tab.value("Coast")) == ("9", "")
+  }
+}
