@@ -1,3 +1,5 @@
+.note { margin-bottom: 0.75rem }
+
 .topics {
   display: grid;
   grid-template-columns: repeat(auto-fill, minmax(min(24rem, 100%), 1fr));

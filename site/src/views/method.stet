@@ -2,9 +2,19 @@
 import icons { Icon }
 import ../rules/cut { Cut }
 import ../rules/estimate { least_effective_count }
+import ../rules/targets { customer_records }
 import ../settings { Settings }
+import ../survey
+
+// The examples only show what they promise under the customer records.
+live has_own_targets = survey.targets != customer_records
 
 pub view Method() {
+  if @has_own_targets {
+    <p class="note">
+      "The examples use the customer records, so they open in a new tab and leave your targets here."
+    </p>
+  }
   <div class="topics">
     <Topic
       title="Weights"
@@ -68,6 +78,8 @@ view Topic(title: Str, invitation: Str, example: Settings, children: view()) {
   <section class="panel topic">
     <h2>{title}</h2>
     <p>children()</p>
-    <a href={example.address()}>{invitation}<Icon name={icons.arrow_right}/></a>
+    <a href={example.address()} target={if @has_own_targets { "_blank" }} rel="noopener">
+      {invitation}<Icon name={icons.arrow_right}/>
+    </a>
   </section>
 }

@@ -5,20 +5,21 @@ import ../rules/targets {
 }
 import ../survey
 
+// It's outside the view, so that what has been typed outlasts a look at another section.
+var typed = entries_for(survey.targets)
+
+// The targets can also change by Back or Forward.
+task follow_targets {
+  restart on survey.targets
+
+  @typed = entries_for(survey.targets)
+}
+
 pub view TargetsForm() {
-  var entries = entries_for(survey.targets)
-
-  live entered = Targets.from_percents(@entries.filter_map(entry => entry.map(it => Int(it))))
-
-  // The targets can also change by Back or Forward.
-  task follow_targets {
-    restart on survey.targets
-
-    @entries = entries_for(survey.targets)
-  }
+  live entered = Targets.from_percents(@typed.filter_map(entry => entry.map(it => Int(it))))
 
   fn restore() {
-    @entries = entries_for(customer_records)
+    @typed = entries_for(customer_records)
     survey.set_targets(customer_records)
   }
 
@@ -32,7 +33,7 @@ pub view TargetsForm() {
         "They start as the cinema's customer records. Change them, and every result follows."
       </p>
     </div>
-    for question in weighting_questions { <Shares question={question} entries={edit @entries}/> }
+    for question in weighting_questions { <Shares question={question} entries={edit @typed}/> }
     <div class="row">
       <button class="primary" disabled={@entered is none or @entered == survey.targets}>
         "Rake again"
