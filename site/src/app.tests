@@ -42,3 +42,13 @@ test "no section or link loses targets, whether they're in use or only typed" {
     expect (tab.value("Islands"), tab.value("Coast")) == ("9", "")
   }
 }
+
+test "tabbing along the pinned bar leaves the page where it was scrolled to" {
+  set_time_limit(120s)
+  tab = open_tab("/")
+  tab.focus(css("#answer-from_80k"))
+  tab.click("Raw")
+  place = tab.bounding_box(css("main")).y
+  tab.press("tab")
+  expect tab.bounding_box(css("main")).y == place
+}
