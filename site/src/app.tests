@@ -52,3 +52,25 @@ test "tabbing along the pinned bar leaves the page where it was scrolled to" {
   tab.press("tab")
   expect tab.bounding_box(css("main")).y == place
 }
+
+// Going backward is what can bring a control up under the bar.
+test "the keyboard scrolls for no control in the pinned bar, and leaves none hidden under it" {
+  set_time_limit(120s)
+  tab = open_tab("/?cut=under_30&targets=25.25.25.25.20.20.20.20.20")
+  tab.resize(each(360, 1_200), 700)
+  tab.focus(css("#answer-from_80k"))
+  for _ in 0..30 {
+    tab.press("shift+tab")
+    bar = tab.bounding_box(css(".pinned"))
+    expect tab.bounding_box(css(":focus")).y >= bar.y + bar.height
+  }
+
+  tab.focus("Confidence")
+  place = tab.bounding_box(css("main")).y
+  expect place < 0.0
+  for _ in 0..tab.count(css(".pinned button")) {
+    tab.press("shift+tab")
+    expect tab.count(css(".pinned :focus")) == 1
+    expect tab.bounding_box(css("main")).y == place
+  }
+}
