@@ -4,7 +4,8 @@
 
 :root {
   --font-heading: "Iowan Old Style", Charter, Georgia, "Liberation Serif", serif;
-  scroll-padding-top: 6.5rem;
+  --pinned-room: 6.5rem;
+  scroll-padding-top: var(--pinned-room);
   --paper: light-dark(#f6f2ea, #151413);
   --track: light-dark(#efebe3, #2b2927);
   --bar: light-dark(#6fb5b8, #3a8a90);

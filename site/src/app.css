@@ -36,5 +36,8 @@
   background: var(--card);
 }
 
+/* The bar's own controls are in the room that's kept for it, and need no scrolling into view. */
+.pinned :global(*) { scroll-margin-top: calc(-1 * var(--pinned-room)) }
+
 main { padding: 1rem 0 3rem }
 main .frame { padding-block: 0 }
