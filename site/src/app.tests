@@ -74,3 +74,10 @@ test "the keyboard scrolls for no control in the pinned bar, and leaves none hid
     expect tab.bounding_box(css("main")).y == place
   }
 }
+
+test "raw results aren't introduced as weighted" {
+  tab = open_tab("/")
+  expect tab.has_text(css(".lede"), "the results are weighted")
+  tab.click("Raw")
+  expect not tab.has_text(css(".lede"), "the results are weighted")
+}
