@@ -81,3 +81,11 @@ test "raw results aren't introduced as weighted" {
   tab.click("Raw")
   expect not tab.has_text(css(".lede"), "the results are weighted")
 }
+
+test "every section says whether the weights are on, and never the opposite" {
+  is_on = each(true, false)
+  weights = if is_on { "on" } else { "off" }
+  shown = open_tab("/?section={each(Section.all).name}&weights={weights}").screen()
+  expect (shown.contains("are weighted") or shown.contains("Weighted share")) == is_on
+  expect (shown.contains("are turned off") or shown.contains("Raw share")) == not is_on
+}
