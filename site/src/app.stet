@@ -13,7 +13,12 @@ view Page() {
       <p class="eyebrow">"Lantern Cinemas · an invented customer survey"</p>
       <h1>"What do our customers really think?"</h1>
       <p class="lede">
-        "Too many older customers replied, so the results are weighted by age and region. "
+        "Too many older customers replied, "
+        if survey.is_weighted {
+          "so the results are weighted by age and region. "
+        } else {
+          "and the weights that correct it are turned off. "
+        }
         <strong>"Click any answer"</strong>
         " to see what those people said to every other question."
       </p>
