@@ -28,3 +28,10 @@ test "an empty group says so" {
   tab = open_tab("/?section=respondents&cut=under_30.by_phone")
   expect tab.is_visible("Nobody gave all of these answers.")
 }
+
+test "a respondent is found by their number, as the table writes it" {
+  tab = open_tab("/?section=respondents")
+  tab.type("Search", "No. 1001")
+  tab.press("enter")
+  expect tab.texts(css("tbody button")) == ["No. 1001"]
+}
