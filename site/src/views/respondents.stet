@@ -12,6 +12,7 @@ import ../survey
 
 data Line {
   id: Int,
+  name: Text,
   weight: Int,
   age: Text,
   region: Text,
@@ -26,6 +27,7 @@ Line is fields.Fields
 fn line(person: Person) -> Line {
   Line {
     id: person.id,
+    name: "No. {person.id}",
     weight: person.weight,
     age: format.reply(person, :age),
     region: format.reply(person, :region),
@@ -41,8 +43,10 @@ const listed_questions: List<Question> = [:age, :region, :pass, :booking, :app, 
 pub view Respondents() {
   var opened_id: Int? = none
 
-  live columns = [column("id", "Respondent"), column("weight", "Weight", searchable: false)]
-    + listed_questions.map(question => column(question.name, question.topic))
+  live columns = [
+    column("id", "Respondent", also_shows: ["name"]),
+    column("weight", "Weight", searchable: false),
+  ] + listed_questions.map(question => column(question.name, question.topic))
   live lines = survey.members.map(line)
   live table = data_table.table(@lines, it => "{it.id}", @columns)
 
@@ -57,7 +61,7 @@ pub view Respondents() {
       view cell(row, field) {
         text = @table.cell_text(row, field)
         match field {
-          "id" => <button class="link" on.click={@opened_id = row.id}>"No. {row.id}"</button>
+          "id" => <button class="link" on.click={@opened_id = row.id}>{row.name}</button>
           "weight" => <strong class="weight">{format.weight(row.weight)}</strong>
           else => <span class.muted={text == format.skipped or text == format.not_asked}>
             {text}
