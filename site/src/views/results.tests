@@ -110,3 +110,9 @@ test "when hundreds of others answered, a card blames their effective sample and
     "Their effective sample is under 30, so nothing is marked.",
   ]
 }
+
+test "a screen reader hears one person, and otherwise people" {
+  tab = open_tab("/?cut=under_30.north")
+  expect on_card(tab, :doubts, ".count") == ["1", "3", "1", "1"]
+  expect on_card(tab, :doubts, ".sr-only") == ["person", "people", "person", "person"]
+}
