@@ -47,3 +47,17 @@ test "a mistyped link keeps the part that makes sense" {
   tab = open_tab("/?cut=north.nowhere.north&confidence=7")
   expect tab.texts(css(".picked")) == ["Region: North"]
 }
+
+test "nothing covers the count, at any width down to the smallest phone's" {
+  set_time_limit(120s)
+  tab = open_tab("/?weights=off")
+  for width in [1_200, 800, 799, 390, 360, 340, 320] {
+    tab.resize(width, 700)
+    for words in tab.bounding_boxes(css(".headcount > *")) {
+      expect tab.bounding_boxes(css(".cut-bar > :not(.headcount)"))
+        .all(it => not it.overlaps(words))
+    }
+
+    expect not tab.overflows_horizontally(css("html"))
+  }
+}
