@@ -40,3 +40,10 @@ select { width: auto }
   /* There's room for the percentage, and the rest of the label shows when the list opens. */
   select { width: 4.9rem; text-overflow: clip; word-spacing: 1rem }
 }
+
+/* The confidence moves down beside the chips, to leave room for the count. */
+@media (width < 22.5rem) {
+  .segmented { grid-column: 2 / -1 }
+  .chips { grid-column-end: 3 }
+  .cut-bar { grid-template-columns: minmax(0, 1fr) auto 4.9rem }
+}
