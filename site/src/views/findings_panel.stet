@@ -50,7 +50,7 @@ fn why_nothing_differs() -> Text {
     :nobody_else => "That's everyone, so there's nobody to compare them with."
     :small_group => "This group has an effective sample of only {survey.group.effective_count()}. "
       + "It takes {least_effective_count} before a difference is marked."
-    :small_bases => "Nothing was compared, since no question has an effective sample of "
+    :small_bases => "Nothing was tested, since no question has an effective sample of "
       + "{least_effective_count} both in this group and outside it."
     :no_clear_gap => "No clear difference can be shown."
   }

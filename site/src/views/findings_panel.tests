@@ -42,7 +42,7 @@ test "each difference has the number of forms with that tick, in the group and o
   })
 }
 
-const nothing_compared = "Nothing was compared, since no question has an effective sample of 30 "
+const nothing_tested = "Nothing was tested, since no question has an effective sample of 30 "
   + "both in this group and outside it."
 
 test "a group with nothing marked has a reason in place of findings" {
@@ -56,8 +56,8 @@ test "a group with nothing marked has a reason in place of findings" {
       "under_30.from_30.from_45.from_60",
       "That's everyone, so there's nobody to compare them with.",
     ),
-    ("capital.north.coast.valleys", nothing_compared),
-    ("under_30.coast", nothing_compared),
+    ("capital.north.coast.valleys", nothing_tested),
+    ("under_30.coast", nothing_tested),
     ("good", "No clear difference can be shown."),
   )
   tab = open_tab("/?cut={answers}")

@@ -20,8 +20,8 @@ header button { position: absolute; top: -0.45rem; right: -0.5rem; color: var(--
 
 .shaky { --bar: repeating-linear-gradient(135deg, #8a847ba0 0 2px, #8a847b30 2px 5px) }
 
-/* A line is kept free for a caveat, so that cards don't jump under the pointer when one appears. */
-.caveats { min-height: 1.4rem; margin-top: auto }
+/* Two lines are kept for caveats, so that cards don't jump under the pointer when they appear. */
+.caveats { display: grid; align-content: end; min-height: 2lh; margin-top: auto }
 
 .base-strip { display: flex; height: 4px; overflow: hidden; border-radius: 2px }
 .base-strip span { transition: flex-grow 0.4s }
