@@ -46,6 +46,9 @@ pub fn Proportion.estimate(self, confidence: Confidence) -> Estimate? {
 // takes it that weights have nothing to do with answers. But a rare answer from heavily weighted
 // people is shakier than that, so the share's own variance is used wherever it's the larger.
 fn Proportion.effective_size(self) -> F64 {
+  // It's put this way round since a part that's larger than its base would give NaN.
+  claim not (result > @base.effective_size())
+
   if @part.count == 0 or @part.count == @base.count { return @base.effective_size() }
   odds = F64(@part.weight) / F64(@base.weight - @part.weight)
   spread = F64(@part.squares) / odds + F64(@base.squares - @part.squares) * odds

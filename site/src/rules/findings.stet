@@ -89,6 +89,14 @@ pub fn shifts(summaries: [Summary]) -> List<Finding> {
       and identical(some(found.against), found.row.group.unweighted_share())
   }
 
+  claim if result.is_empty() {
+    every summary in summaries {
+      every row in summary.rows {
+        row.answer.question is :age | :region or row.group.base.count == 0
+      }
+    }
+  }
+
   widest(summaries, row => {
     if weighting_questions.has(row.answer.question) { return none }
     finding(row, try row.group.unweighted_share())

@@ -11,9 +11,8 @@ pub type Row {
   pub readonly others: Proportion,
   pub readonly verdict: Verdict,
 }
-  claim if @verdict == :too_few {
-    @group.base.effective_count() < 30 or @others.base.effective_count() < 30
-  }
+  claim (@verdict == :too_few)
+    == (@group.base.effective_count() < 30 or @others.base.effective_count() < 30)
   claim if @verdict.is_marked {
     @group.base.effective_count() >= 30 and @others.base.effective_count() >= 30
   }

@@ -40,6 +40,9 @@ pub fn tally(people: [Person], is_counted: fn(Person) -> Bool) -> Tally {
 
 // Kish's effective sample size: how many people of equal weight would be just as precise.
 pub fn Tally.effective_size(self) -> F64 {
+  spec weight_squared = F64(@weight) * F64(@weight)
+  claim (result * F64(@squares) - weight_squared).abs() <= weight_squared * 1e-12
+
   if @count == 0 { return 0.0 }
   F64(@weight) * F64(@weight) / F64(@squares)
 }

@@ -27,7 +27,9 @@ pub view AnswerRow(row: Row, is_fixed: Bool) {
       if is_fixed { "fixed" } else { {found.map(it => format.margin(it.margin())) else "–"} }
     </span>
     <span class="count">{row.group.part.count.with_commas()}</span>
-    <span class="sr-only">if row.group.part.count == 1 { " person" } else { " people" }</span>
+    <span class="sr-only">
+      if row.group.part.count == 1 { " person" } else { " people" }
+    </span>
     <span class="track">
       if found is some(ours) {
         <Bar found={ours} others={others} has_whisker={not is_fixed}/>
