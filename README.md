@@ -31,11 +31,11 @@ is only tested.
 |-|-|-|
 | A click recuts every other question for those people. | A cut picks exactly the people who gave one of the clicked answers to each clicked question, in whatever order they were clicked. A question's figures are for the cut less that question's own answers, and that's the cut they report. | Keeping the cut in the address, and the words that describe it. |
 | People who were never asked a question stay out of its base. | A base is exactly the people who were asked and answered, each counted once however many answers they gave. The skipped and not-asked counts are exact, and the three make up the group. So it is for everyone else. A tick under "Why no pass" counts only after "No", and one under "Using the app" only after "In the app". A share is its answer's weight out of its base's, apart from rounding, and no answer outweighs its base. | Writing a share as a percentage. |
-| Filtering never changes anyone's weight. | A cut puts each person, unchanged, in the group or among the others. Every total for a question is the sum of the weights that its people came with. | That the page rakes the whole sample and not the group. Every member's weight is read back in five cuts, under the default targets, custom ones and none. |
-| The exact unweighted count is always shown. | Every answer has a row, whose count is the number of people in the group who chose it. Each line of "How they differ from the rest" and "What weighting changes" is one of those rows, with that row's shares. | That the cards and both lists draw those counts, and that the group's stays in view. |
-| No difference is marked when the effective sample is too small. | A marked answer, on a card or in "How they differ from the rest", has an effective sample of at least 30 on both sides, and so at least 30 real people. That list takes nothing from a card that shows a wider group. A comparison is refused as too small in no other case. | That the page draws no other marks, and the reason that it gives for having none. |
-| Marks show clear differences from everyone else. | ▲ goes only on a weighted share that's above everyone else's, and ▼ only on one below. "How they differ from the rest" is empty only if none of the group's cards has a mark. | Whether a gap is wide enough to mark, against a slow model. Which answers the two lists choose, and their order. |
-| Margins widen with the weights. | The effective count is Kish's, rounded down, and is never more than the real count. | The margins themselves, against published intervals and the slow model, and by how often they cover the truth in 100 invented surveys. That uneven weights widen them. |
+| Filtering never changes anyone's weight. | A cut puts each person, unchanged, in the group or among the others. Every total for a question is the sum of the weights that its people came with. | That the page rakes the whole sample and not the group. Every member's weight is read back in six cuts, under the default targets, custom ones and none. |
+| The exact unweighted count is always shown. | Every answer has a row, whose count is the number of people in the group who chose it. Each line of "How they differ from the rest" and "What weighting changes" is one of those rows, with that row's shares. | That the cards and both lists draw those counts, that each card gives everyone else's base, and that the group's count stays in view. |
+| No difference is marked when the effective sample is too small. | A marked answer, on a card or in "How they differ from the rest", has an effective sample of at least 30 on both sides, and so at least 30 real people. That list takes nothing from a card that shows a wider group. A comparison is refused as too small in no other case. "No clear difference" is the reason for an empty list exactly when some question was large enough to test. | That the page draws no other marks, and the reason that each card gives for having none. |
+| Marks show clear differences from everyone else. | ▲ goes only on a weighted share that's above everyone else's, and ▼ only on one below. "How they differ from the rest" is empty only if none of the group's cards has a mark. | Whether a gap is wide enough to mark, against a slow model, and how often equal groups get a mark. Which answers the two lists choose, and their order. |
+| Margins widen with the weights. | The effective count is Kish's, rounded down, and is never more than the real count. No answer's own effective size is more than Kish's. | The margins that are made from those sizes, against published intervals and the slow model. How often they cover the truth, in 100 invented surveys and over every result of generated ones. That uneven weights widen the margin of a given share. |
 | Raking makes age and region match the known shares. | Every age and region has the target that was given for it. Each step changes nothing but weights, and gives the same weight to any two people of the same age and region. The last step has exactly the weights that are given out. | That each step's weights are those of a textbook raking, and that it finds a match, for generated targets and the most lopsided ones. That the replay draws those steps. |
 
 The match itself is checked on every call: raking gives out weights only if every share is within
@@ -61,6 +61,30 @@ in site/src/survey.tests work out their own, for every card, from the ticks and 
   of a margin.
 - Each answer is tested alone, with no correction for making many comparisons.
 - Weights aren't trimmed, since the totals then might not match. They're kept to four decimals.
+- Targets that are typed but not yet raked last until a reload, or until the targets in use change.
+  Method's examples need the customer records, so with custom targets they open in a new tab.
+
+## Questions for the owner
+
+1. **Should "everyone else" leave out people who were never asked the clicked question?** It includes
+   them. So "Costs too much" is led by "Monthly pass: No ▲ 100%", which only repeats who was asked,
+   and has ▲ on 60+. Against the others who answered that question, 60+ would have ▼.
+2. **Should marks allow for the number of comparisons?** They don't. At 95%, a group picked at random
+   gets two marks on average, and five such groups in six get at least one. A correction would hide
+   some real differences too.
+3. **Should a small group turn off every mark?** Each card is judged on its own base. Young horror
+   fans in the North are 15 people, yet the three clicked cards show wider groups, and have marks.
+   "Horror" with "Better seats" has an effective sample of 29, but has a mark on Snacks, where the
+   weights of those who answered are more even.
+4. **Should a card's "▲ vs 33%" have everyone else's count for that answer?** It's only under
+   **Figures**. On a phone, a marked row has no room for it without another line.
+5. **Should a share that rests on a handful of people carry a warning?** Its margin can be too narrow
+   if the heavily weighted people who'd give that answer happen not to reply. In simulated surveys,
+   95% intervals after one click covered the truth 96% of the time, but the worst of 2,300 only 86%.
+   Margins also ignore the precision that raking gains, which makes others cautious.
+6. **Should extreme targets be refused, or their weights trimmed?** They're taken as entered. With
+   97% young and 96% islanders, the effective sample is 4. Under such targets, four decimals can put
+   the smallest weights out by 14%.
 
 ## The code
 
