@@ -44,47 +44,41 @@ The match itself is checked on every call: raking gives out weights only if ever
 Most figures that the page tests expect come from a separate calculation on the same forms. The tests
 in site/src/survey.tests work out their own, for every card, from the ticks and the downloaded weights.
 
-## What the brief left open
+## The rules in detail
 
 - A skip is left out of the base too, and is counted apart from "not asked". A stray tick under a
   question that the person wasn't asked is ignored.
 - Two answers to one question mean either, and answers to different questions mean both. A question
   isn't cut by its own answers, and its card says who it's showing.
-- "Everyone else" is every respondent outside the group, even one who skipped the clicked question
-  or was never asked it.
+- "Everyone else" is the people outside the group who answered every question in the cut. Anyone who
+  skipped one, or was never asked it, is on neither side, even if another answer already puts them
+  outside the group. A card goes by its own cut, which is the clicked answers less its own question's.
+- When anyone is left out, "How they differ from the rest" accounts for all 1,200 in unweighted
+  counts: the group, everyone else, not asked and skipped. Someone who wasn't asked one question and
+  skipped another counts once, as not asked. **Figures** does the same for its card's cut, apart from
+  the sums for the card's own base.
+- When a group has nobody left to compare it with, nothing is marked, and that's the reason given,
+  even if the group is also too small. The page says "That's everyone", or calls a share "fixed",
+  only when the people shown are all 1,200.
 - "Always shown" means that each of the group's shares has its count beside it. For everyone else, a
-  card gives the base, and **Figures** gives each answer's count.
-- "Too small" is an effective sample under 30 on either side, judged for each question.
+  card gives the base, and the count behind a "vs 33%" is only under **Figures**.
+- "Too small" is an effective sample under 30 on either side, and each card is judged on its own
+  base, without its skips. So a group under 30 can still see marks, on a card that shows a wider
+  group or whose base is more evenly weighted.
 - A margin is the longer arm of a Wilson interval on the effective sample, and marks use Newcombe's
   test. Where a share's own variance is larger than Kish's formula says, as for a rare answer from
   heavily weighted people, both use that variance. The shares that raking sets say "fixed" in place
   of a margin.
-- Each answer is tested alone, with no correction for making many comparisons.
-- Weights aren't trimmed, since the totals then might not match. They're kept to four decimals.
+- A share that rests on a few people has no further warning, as its count is beside it. Its margin
+  can still be too narrow: in simulated surveys, 95% intervals after one click covered the truth 96%
+  of the time, but the worst of 2,300 only 86%.
+- Each answer is tested alone, with no correction for making many comparisons. At 95%, a group picked
+  at random gets two marks on average, and five such groups in six get at least one.
+- Extreme targets are taken as entered, and weights aren't trimmed, since the totals then might not
+  match. With 97% young and 96% islanders the effective sample is 4, and keeping weights to four
+  decimals can put the smallest out by 14%.
 - Targets that are typed but not yet raked last until a reload, or until the targets in use change.
   Method's examples need the customer records, so with custom targets they open in a new tab.
-
-## Questions for the owner
-
-1. **Should "everyone else" leave out people who were never asked the clicked question?** It includes
-   them. So "Costs too much" is led by "Monthly pass: No ▲ 100%", which only repeats who was asked,
-   and has ▲ on 60+. Against the others who answered that question, 60+ would have ▼.
-2. **Should marks allow for the number of comparisons?** They don't. At 95%, a group picked at random
-   gets two marks on average, and five such groups in six get at least one. A correction would hide
-   some real differences too.
-3. **Should a small group turn off every mark?** Each card is judged on its own base. Young horror
-   fans in the North are 15 people, yet the three clicked cards show wider groups, and have marks.
-   "Horror" with "Better seats" has an effective sample of 29, but has a mark on Snacks, where the
-   weights of those who answered are more even.
-4. **Should a card's "▲ vs 33%" have everyone else's count for that answer?** It's only under
-   **Figures**. On a phone, a marked row has no room for it without another line.
-5. **Should a share that rests on a handful of people carry a warning?** Its margin can be too narrow
-   if the heavily weighted people who'd give that answer happen not to reply. In simulated surveys,
-   95% intervals after one click covered the truth 96% of the time, but the worst of 2,300 only 86%.
-   Margins also ignore the precision that raking gains, which makes others cautious.
-6. **Should extreme targets be refused, or their weights trimmed?** They're taken as entered. With
-   97% young and 96% islanders, the effective sample is 4. Under such targets, four decimals can put
-   the smallest weights out by 14%.
 
 ## The code
 
