@@ -7,6 +7,11 @@ pub fn on_card(tab: BrowserTab, question: Question, part: Str) -> List<Text> {
   tab.texts(css("#question-{question.name} {part}"))
 }
 
+// An answer's share, margin, count and mark.
+pub fn on_row(tab: BrowserTab, answer: Answer) -> List<Text> {
+  ["share", "margin", "count", "mark"].flat_map(part => tab.texts(css("#answer-{answer.name} .{part}")))
+}
+
 pub fn pick(tab: BrowserTab, answer: Answer) { tab.click(css("#answer-{answer.name}")) }
 
 pub fn headcount(tab: BrowserTab) -> Text { tab.texts(css(".headcount")).join("") }

@@ -81,6 +81,13 @@ fn answering(forms: [Person], question: Question) -> List<Person> {
   forms.filter(form => form.ticks.any(tick => tick.question == question))
 }
 
+fn everyone_else(forms: [Person], answers: [Answer]) -> List<Person> {
+  var others = forms.filter(form => not is_picked(form, answers))
+  for answer in answers { others = answering(others, answer.question) }
+
+  others
+}
+
 fn share_of(base: [Person], answer: Answer) -> F64 {
   F64(ticking(base, answer).sum(form => form.weight)) / F64(base.sum(form => form.weight))
 }
@@ -130,7 +137,7 @@ test "every card shows its cut's counts and bases, and shares from the whole sam
       rest = answers.filter(answer => answer.question != question)
       inside = forms.filter(form => is_picked(form, rest))
       ours = answering(inside, question)
-      theirs = answering(forms.filter(form => not is_picked(form, rest)), question)
+      theirs = answering(everyone_else(forms, rest), question)
       listed = Answer.all.filter(answer => answer.question == question)
       expect on_card(tab, question, ".base li") == base_lines(inside, question)
       expect on_card(tab, question, ".compared") == others_lines(theirs)

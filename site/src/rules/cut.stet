@@ -1,5 +1,5 @@
 // A cut is the set of answers that have been clicked, which picks out a group of people.
-import ./person { Person }
+import ./person { Outcome, Person }
 import ./questionnaire { Answer, Question }
 
 pub data Cut { answers: List<Answer> = [] }
@@ -21,6 +21,22 @@ pub fn Cut.includes(self, person: Person) -> Bool {
   @answers.all(picked => {
     @answers.any(answer => answer.question == picked.question and person.chose(answer))
   })
+}
+
+// The person answered every question in the cut, whether or not with an answer that was clicked.
+pub spec fn Cut.is_answered_by(self, person: Person) -> Bool {
+  every answer in @answers { person.outcome(answer.question) == :answered }
+}
+
+// What a form says about the cut's questions, taken together. Someone who wasn't asked one of them
+// and skipped another counts as not asked.
+pub fn Cut.outcome(self, person: Person) -> Outcome {
+  claim (result == :answered) == @is_answered_by(person)
+  claim (result == :not_asked) == any answer in @answers { not person.was_asked(answer.question) }
+
+  if @answers.any(answer => not person.was_asked(answer.question)) { return :not_asked }
+  if @answers.any(answer => person.outcome(answer.question) == :skipped) { return :skipped }
+  :answered
 }
 
 pub fn Cut.toggled(self, answer: Answer) -> Cut {
@@ -107,20 +123,45 @@ pub fn Cut.describe(self) -> Text {
   @questions().map(question => @describe_part(question)).join(", and ")
 }
 
-pub data Split { group: List<Person>, others: List<Person> }
+// Those who didn't answer a question in the cut are on neither side, since nobody knows what they
+// would have said.
+pub data Split {
+  group: List<Person> = [],
+  others: List<Person> = [],
+  not_asked: List<Person> = [],
+  skipped: List<Person> = [],
+}
 
 pub fn Cut.split(self, people: [Person]) -> Split {
   claim result.group == people.filter(person => @includes(person))
-  claim result.others == people.filter(person => not @includes(person))
+  claim result.others == people.filter(person => not @includes(person) and @is_answered_by(person))
+  claim result.not_asked == people.filter(person => @outcome(person) == :not_asked)
+  claim result.skipped == people.filter(person => @outcome(person) == :skipped)
+
+  // Nobody is lost, or counted twice.
+  claim result.group.size + result.others.size + result.not_asked.size + result.skipped.size
+    == people.size
 
   // Filtering never changes anyone's weight, so none is gained or lost.
-  claim result.group.sum(person => person.weight) + result.others.sum(person => person.weight)
+  claim result.group.sum(person => person.weight)
+      + result.others.sum(person => person.weight)
+      + result.not_asked.sum(person => person.weight)
+      + result.skipped.sum(person => person.weight)
     == people.sum(person => person.weight)
 
-  var group = List<Person>(), others = List<Person>()
+  var split = Split {}
   for person in people {
-    if @includes(person) { group.push(person) } else { others.push(person) }
+    if @includes(person) {
+      split.group.push(person)
+      continue
+    }
+
+    match @outcome(person) {
+      :answered => split.others.push(person)
+      :not_asked => split.not_asked.push(person)
+      :skipped => split.skipped.push(person)
+    }
   }
 
-  Split { group, others }
+  split
 }

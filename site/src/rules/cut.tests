@@ -23,6 +23,27 @@ test "someone who gave two of the picked answers is in the group once" {
 
 test "a stray tick doesn't put someone in the group" { expect ids_in([:very_hard]) == [4] }
 
+// The group, everyone else, those who weren't asked and those who skipped.
+fn ids_by_side(answers: List<Answer>) -> List<List<Int>> {
+  split = Cut { answers }.split(people)
+  [split.group, split.others, split.not_asked, split.skipped].map(side => side.map(it => it.id))
+}
+
+test "everyone else is only those who answered, and a stray tick is no answer" {
+  expect ids_by_side([]) == [[1, 2, 3, 4], [], [], []]
+  expect ids_by_side([:horror]) == [[1], [2], [], [3, 4]]
+  expect ids_by_side([:very_easy]) == [[], [4], [1, 2, 3], []]
+}
+
+test "a blank leaves someone out, even if another answer puts them outside the group" {
+  expect ids_by_side([:coast, :comedy]) == [[2], [1], [], [3, 4]]
+}
+
+test "someone who wasn't asked one question and skipped another counts once, as not asked" {
+  expect ids_by_side([:horror, :very_hard]) == [[], [], [1, 2, 3], [4]]
+  expect ids_by_side([:very_hard, :horror]) == [[], [], [1, 2, 3], [4]]
+}
+
 test "taking a question out of a cut drops all of its answers, and no others" {
   cut = Cut { answers: [:from_30, :north, :under_30] }
   expect cut.without(:age).answers == [:north]

@@ -90,7 +90,8 @@ pub fn summarize(
 ) -> Summary {
   spec shown = clicked.without(question)
   spec inside = people.filter(person => shown.includes(person))
-  spec outside = people.filter(person => not shown.includes(person))
+  spec outside =
+    people.filter(person => not shown.includes(person) and shown.is_answered_by(person))
   claim result.question == question and result.cut == shown
   claim is_response_of(result.group, inside, question)
   claim is_response_of(result.others, outside, question)
@@ -101,6 +102,14 @@ pub fn summarize(
   }
 
   claim every row in result.rows { row.verdict == compare(row.group, row.others, confidence) }
+
+  // Every figure above comes from these people, and none of them left a clicked question blank,
+  // unless it's this one.
+  claim every answer in clicked.answers {
+    answer.question == question
+      or ((every person in inside { person.outcome(answer.question) == :answered })
+        and (every person in outside { person.outcome(answer.question) == :answered }))
+  }
 
   // The page compares the two cuts to tell whether a card is showing the clicked group.
   claim (result.cut == clicked) == every answer in clicked.answers { answer.question != question }

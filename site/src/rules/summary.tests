@@ -34,7 +34,8 @@ test "each side has its own skipped and not-asked counts, for the cut that's rep
     + alike(4, [:north, :by_phone])
     + alike(8, [:coast, :by_app, :very_hard])
     + alike(16, [:coast, :by_app])
-    + alike(32, [])
+    + alike(32, [:coast])
+    + alike(64, [])
   summary = summarize(people, Cut { answers: [:very_easy, :north] }, :app, :usual)
   expect summary.cut.answers == [:north]
   expect [summary.group, summary.others].map(it => (it.base.count, it.skipped, it.not_asked))
@@ -61,4 +62,19 @@ test "a large group gets no mark on a question that few of them were asked" {
 
 test "an empty base has no shares, rather than shares of zero" {
   expect shares(summarize(alike(5, [:by_phone]), Cut {}, :app, :usual)).all(share => share is none)
+}
+
+test "people who didn't answer a question in a card's cut change none of its figures" (
+  ticks: List<Answer>,
+  weight: u16,
+) {
+  people = alike(40, [:would_not_buy, :too_dear, :under_25k, :good])
+    + alike(40, [:would_not_buy, :streaming, :from_80k, :poor])
+  blank = each(Question.pass, Question.doubts, Question.income)
+  form = ticks.filter(answer => answer.question != blank) + [:good]
+  cut = Cut { answers: [:too_dear, :under_25k] }
+  alone = summarize(people, cut, :rating, :usual)
+  joined = summarize(people + alike(50, form, weight: Int(weight) + 1), cut, :rating, :usual)
+  expect alone.rows.map(row => row.verdict) == [:unclear, :higher, :unclear, :lower]
+  expect (joined.group, joined.others, joined.rows) == (alone.group, alone.others, alone.rows)
 }

@@ -31,15 +31,22 @@ test "each shift has the number of forms with that tick, whatever the targets" {
     == listed.map(answer => "{forms.count(form => form.ticks.has(answer))} people")
 }
 
-test "each difference has the number of forms with that tick, in the group and outside it" {
+test "each difference has the number of forms with that tick, in the group and among the rest" {
   tab = open_tab("/?cut=horror")
   forms = invention.survey()
   listed: List<Answer> = [:under_30, :late_shows, :would_not_buy, :by_app, :popcorn]
   expect tab.texts(css(".finding .counts")) == listed.map(answer => {
     ticked = forms.filter(form => form.ticks.has(answer))
     fans = ticked.count(form => form.ticks.has(:horror))
-    "{fans} people vs {ticked.size - fans}"
+    answered = ticked.count(form => form.ticks.any(tick => tick.question == :films))
+    "{fans} people vs {answered - fans}"
   })
+}
+
+test "a follow-up's first finding doesn't just repeat who was asked" {
+  tab = open_tab("/?cut=too_dear")
+  expect ["label", "figures", "counts"].map(part => tab.texts(css(".finding .{part}"))[0])
+    == ["Cheaper tickets", "▲ 54% vs 29%", "68 people vs 83"]
 }
 
 const nothing_tested = "Nothing was tested, since no question has an effective sample of 30 "
@@ -58,7 +65,7 @@ test "a group with nothing marked has a reason in place of findings" {
     ),
     ("capital.north.coast.valleys", nothing_tested),
     ("under_30.coast", nothing_tested),
-    ("good", "No clear difference can be shown."),
+    ("good.from_25k", "No clear difference can be shown."),
   )
   tab = open_tab("/?cut={answers}")
   expect tab.texts(css(".findings p")) == [reason]

@@ -12,8 +12,7 @@ pub view QuestionCard(summary: Summary) {
   var shows_figures = false
 
   question = summary.question
-  is_fixed =
-    survey.is_weighted and weighting_questions.has(question) and summary.others.people() == 0
+  is_fixed = survey.is_weighted and weighting_questions.has(question) and shows_everyone(summary)
 
   <section class="panel question" id="question-{question.name}">
     <header>
@@ -44,6 +43,8 @@ pub view QuestionCard(summary: Summary) {
     <FiguresDialog summary={summary} is_fixed={is_fixed} on.close={@shows_figures = false}/>
   }
 }
+
+fn shows_everyone(summary: Summary) -> Bool { summary.group.people() == survey.everyone.count }
 
 fn instructions(question: Question) -> Text {
   audience = match gate(question) {

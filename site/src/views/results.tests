@@ -1,5 +1,5 @@
 import test_tabs { css, open_tab }
-import ../reading { headcount, on_card, pick }
+import ../reading { headcount, on_card, on_row, pick }
 
 with test_tabs
 
@@ -115,4 +115,59 @@ test "a screen reader hears one person, and otherwise people" {
   tab = open_tab("/?cut=under_30.north")
   expect on_card(tab, :doubts, ".count") == ["1", "3", "1", "1"]
   expect on_card(tab, :doubts, ".sr-only") == ["person", "people", "person", "person"]
+}
+
+test "people put off by the price are compared with those put off by something else" {
+  tab = open_tab("/")
+  pick(tab, :too_dear)
+  expect on_card(tab, :age, ".compared") == ["Compared with 381 others who answered."]
+  expect on_row(tab, :under_30) == ["17%", "±11.9", "9", "▲ vs 3%"]
+  expect on_row(tab, :from_60) == ["29%", "±9.7", "85", "▼ vs 43%"]
+  expect on_card(tab, :pass, ".share") == ["0%", "0%", "100%"]
+  expect on_card(tab, :pass, ".mark") == ["", "", ""]
+  tab.click("Raw")
+  expect (on_row(tab, :under_30)[0], on_row(tab, :from_60)[0]) == ("6%", "55%")
+  expect on_card(tab, :age, ".mark") == ["▲ vs 1%", "", "", "▼ vs 65%"]
+}
+
+test "everyone else's marker leaves out those who weren't asked what was clicked" {
+  tab = open_tab("/?cut=too_dear")
+  expect tab.attribute(css("#answer-would_not_buy .others"), "style") == "left: 100%;"
+}
+
+test "people who skipped the clicked question aren't among the others" {
+  tab = open_tab("/?cut=from_80k")
+  expect on_card(tab, :pass, ".base strong") == ["Base: 164 answered"]
+  expect on_card(tab, :pass, ".compared") == ["Compared with 774 others who answered."]
+  tab.click("Figures for Monthly pass")
+  expect tab.texts(css("dialog tbody tr > *"))[5..7] == ["233", "40.3%"]
+}
+
+test "each card leaves people out by its own cut" {
+  tab = open_tab("/?cut=too_dear.under_25k")
+  expect on_card(tab, :income, ".compared") == ["Compared with 305 others who answered."]
+  expect (on_row(tab, :from_25k)[0], on_row(tab, :from_25k)[3]) == ("20%", "▼ vs 40%")
+  expect on_card(tab, :doubts, ".compared") == ["Compared with 286 others who answered."]
+  expect (on_row(tab, :too_dear)[0], on_row(tab, :too_dear)[3]) == ("48%", "▲ vs 28%")
+}
+
+test "a group with nobody left to compare has no marks, and its shares aren't fixed" {
+  tab = open_tab("/?cut=very_easy.fairly_easy.fairly_hard.very_hard")
+  expect tab.texts(css(".mark")).all(mark => mark.is_empty())
+  expect tab.count(css(".answer .others")) == 0
+  expect (on_row(tab, :under_30)[0], on_row(tab, :under_30)[2]) == ("44%", "87")
+  expect on_row(tab, :from_30)[..2] == ["38%", "±6.2"]
+  expect tab.count(css(".margin", text: "fixed")) == 0
+  tab.click("Figures for Age")
+  expect not tab.has_text(css("dialog"), "fixed")
+}
+
+test "17 others are too few for a mark, however many were left out" {
+  tab = open_tab("/?cut=very_easy.fairly_easy.fairly_hard")
+  expect headcount(tab).starts_with("304 people")
+  expect tab.texts(css(".mark")).all(mark => mark.is_empty())
+  expect on_card(tab, :age, ".caveats p") == [
+    "Compared with 17 others who answered.",
+    "Their effective sample is under 30, so nothing is marked.",
+  ]
 }
