@@ -1,4 +1,5 @@
 // How figures are written on the page.
+import ./rules/cut { Cut, Headcount }
 import ./rules/estimate { Estimate, Verdict }
 import ./rules/person { Person, in_people }
 import ./rules/questionnaire { Question }
@@ -38,6 +39,19 @@ pub fn reply(person: Person, question: Question) -> Text {
     :not_asked => not_asked
   }
 }
+
+// Where a cut puts every respondent, or none if they're all on one side or the other.
+pub fn sides(cut: Cut, count: Headcount) -> Text? {
+  claim (result is none) == (count.not_asked + count.skipped == 0)
+
+  if count.left_out() == 0 { return none }
+  topics = cut.questions().map(question => "“{question.topic}”").join(" or ")
+  "Of all {people(count.total())}, this group is {how_many(count.group)}"
+    + " and everyone else is {how_many(count.others)}. Left out for not answering {topics}:"
+    + " {count.not_asked.with_commas()} not asked and {count.skipped.with_commas()} skipped."
+}
+
+fn how_many(count: Int) -> Text { if count == 0 { "nobody" } else { count.with_commas() } }
 
 pub table arrow(verdict: Verdict) -> Str {
   :higher => "▲"

@@ -27,7 +27,9 @@ pub live raked = rake(@respondents, @targets)
 pub live people = if @is_weighted { @raked.people } else { @respondents }
 
 pub live everyone = tally(@people, _ => true)
-pub live members = @cut.split(@people).group
+live split = @cut.split(@people)
+pub live headcount = @split.headcount()
+pub live members = @split.group
 pub live group = tally(@members, _ => true)
 pub live summaries = Question.all.map(question => summarize(@people, @cut, question, @confidence))
 

@@ -165,3 +165,19 @@ pub fn Cut.split(self, people: [Person]) -> Split {
 
   split
 }
+
+// How many people are in each part of a split, unweighted.
+pub data Headcount { group: Int, others: Int, not_asked: Int, skipped: Int }
+
+pub fn Headcount.left_out(self) -> Int { @not_asked + @skipped }
+
+pub fn Headcount.total(self) -> Int { @group + @others + @left_out() }
+
+pub fn Split.headcount(self) -> Headcount {
+  Headcount {
+    group: @group.size,
+    others: @others.size,
+    not_asked: @not_asked.size,
+    skipped: @skipped.size,
+  }
+}

@@ -1,5 +1,5 @@
 // The figures for one question, for the people in a cut and for everyone else.
-import ./cut { Cut }
+import ./cut { Cut, Headcount }
 import ./estimate { Confidence, Proportion, Verdict, compare, points_the_right_way }
 import ./person { Person }
 import ./questionnaire { Answer, Question }
@@ -26,6 +26,7 @@ pub fn Response.people(self) -> Int { @base.count + @skipped + @not_asked }
 pub data Summary {
   key question: Question,
   cut: Cut,
+  headcount: Headcount,
   group: Response,
   others: Response,
   rows: List<Row>,
@@ -111,6 +112,12 @@ pub fn summarize(
         and (every person in outside { person.outcome(answer.question) == :answered }))
   }
 
+  // The headcount accounts for every person, by the cut's questions and not by this one.
+  claim result.headcount.group == inside.size and result.headcount.others == outside.size
+  claim result.headcount.not_asked == people.count(person => shown.outcome(person) == :not_asked)
+  claim result.headcount.skipped == people.count(person => shown.outcome(person) == :skipped)
+  claim result.headcount.total() == people.size
+
   // The page compares the two cuts to tell whether a card is showing the clicked group.
   claim (result.cut == clicked) == every answer in clicked.answers { answer.question != question }
 
@@ -126,5 +133,5 @@ pub fn summarize(
     Row { answer, group: ours, others: theirs, verdict: compare(ours, theirs, confidence) }
   })
 
-  Summary { question, cut, group, others, rows }
+  Summary { question, cut, headcount: split.headcount(), group, others, rows }
 }

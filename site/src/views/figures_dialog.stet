@@ -35,6 +35,7 @@ fn line(row: Row, is_fixed: Bool, confidence: Confidence) -> Line {
 
 pub view FiguresDialog(summary: Summary, is_fixed: Bool, on.close) {
   live is_alone = summary.others.people() == 0
+  live sides = format.sides(summary.cut, summary.headcount)
   live columns = [
     column("answer", "Answer", sortable: false),
     figure_column("people", "People"),
@@ -57,8 +58,11 @@ pub view FiguresDialog(summary: Summary, is_fixed: Bool, on.close) {
         </div>
         <button on.click={on.close()}>"Close"</button>
       </div>
+      if @sides is some(sides) { <p class="note sides">{sides}</p> }
       <data_table.Table table={@table} label={summary.question.topic}/>
       <div class="note bases">
+        // This tells the question's own skipped and not-asked counts from the cut's, above.
+        if @sides is not none { <strong>"The base for “{summary.question.topic}”"</strong> }
         <p>"This group: {base_sum(summary.group)}"</p>
         if not @is_alone { <p>"Everyone else: {base_sum(summary.others)}"</p> }
       </div>

@@ -28,3 +28,30 @@ test "the intervals follow the chosen confidence" {
   tab.click("Figures for Monthly pass")
   expect tab.is_visible("99% interval") and tab.is_visible("36.7–46.2%")
 }
+
+test "those left out by a card's own cut are counted apart from the sums for its base" {
+  tab = open_tab("/?cut=too_dear.under_25k")
+  tab.click("Figures for Why no pass")
+  expect tab.texts(css("dialog .sides")) == [
+    "Of all 1,200 people, this group is 276 and everyone else is 689. "
+      + "Left out for not answering “Income”: 0 not asked and 235 skipped.",
+  ]
+  expect tab.texts(css(".bases strong")) == ["The base for “Why no pass”"]
+  sums = tab.texts(css(".bases p"))
+  expect sums[0].starts_with("This group: 276 people − ")
+  expect sums[1].starts_with("Everyone else: 689 people − ") and sums[1].contains("a base of 286,")
+}
+
+test "Figures accounts for everyone even when nobody else is left" {
+  tab = open_tab("/?cut=very_easy.fairly_easy.fairly_hard.very_hard")
+  tab.click("Figures for Age")
+  expect tab.texts(css("dialog .sides")) == [
+    "Of all 1,200 people, this group is 321 and everyone else is nobody. "
+      + "Left out for not answering “Using the app”: 870 not asked and 9 skipped.",
+  ]
+  tab.press("escape")
+
+  // The clicked question's own card shows all 1,200.
+  tab.click("Figures for Using the app")
+  expect tab.count(css("dialog .sides")) == 0
+}

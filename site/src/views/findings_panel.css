@@ -1,5 +1,5 @@
 .findings { display: grid; padding-bottom: 0.75rem; order: 1 }
-h2, p { margin-bottom: 0.5rem }
+h2, p, .sides { margin-bottom: 0.5rem }
 
 .finding {
   display: flex;

@@ -32,6 +32,9 @@ view Differences() {
   differences = findings.differences(survey.summaries, survey.cut)
 
   <h2>"How they differ from the rest"</h2>
+  if format.sides(survey.cut, survey.headcount) is some(sides) {
+    <div class="note sides">{sides}</div>
+  }
   if differences.is_empty() { <p>{why_nothing_differs()}</p> }
   for index, found in differences if index < most_shown key found.row.answer {
     (ours, theirs) = (found.row.group.part.count, found.row.others.part.count)

@@ -71,3 +71,26 @@ test "a group with nothing marked has a reason in place of findings" {
   expect tab.texts(css(".findings p")) == [reason]
   expect tab.count(css(".finding")) == 0
 }
+
+test "all 1,200 are accounted for in unweighted counts, with or without findings" {
+  (answers, group, others, topics, not_asked, skipped) = each(
+    ("too_dear", "154", "381", "“Why no pass”", 655, 10),
+    ("from_80k", "170", "795", "“Income”", 0, 235),
+    ("too_dear.under_25k", "55", "372", "“Why no pass” or “Income”", 655, 118),
+    ("very_easy.fairly_easy.fairly_hard.very_hard", "321", "nobody", "“Using the app”", 870, 9),
+    ("under_30.by_phone", "nobody", "1,162", "“Age” or “Booking”", 0, 38),
+  )
+  expected = "Of all 1,200 people, this group is {group} and everyone else is {others}. "
+    + "Left out for not answering {topics}: {not_asked} not asked and {skipped} skipped."
+  tab = open_tab("/?cut={answers}")
+  expect tab.texts(css(".findings .sides")) == [expected]
+  tab.click("Raw")
+  expect tab.texts(css(".findings .sides")) == [expected]
+}
+
+test "when nobody is left out, the page says nothing of it" {
+  tab = open_tab(each("/", "/?cut=under_30"))
+  expect not tab.screen().lower_ascii().contains("left out")
+  tab.click("Figures for Monthly pass")
+  expect tab.count(css(".sides")) == 0 and tab.count(css(".bases strong")) == 0
+}
