@@ -1,5 +1,5 @@
 // The few figures that are most worth a look, with at most one from each question.
-import ./cut { Cut }
+import ./cut { Cut, Headcount }
 import ./estimate { is_large_enough, points_the_right_way }
 import ./summary { Row, Summary }
 import ./tally { Tally }
@@ -45,14 +45,14 @@ pub fn differences(summaries: [Summary], cut: Cut) -> List<Finding> {
   })
 }
 
-pub type Reason = nobody | nobody_else | small_group | small_bases | no_clear_gap
+pub type Reason = nobody | everyone | nobody_else | small_group | small_bases | no_clear_gap
 
 // Why a group has no differences to list.
 pub fn why_nothing_differs(
   summaries: [Summary],
   cut: Cut,
   group: Tally,
-  everyone: Tally,
+  headcount: Headcount,
 ) -> Reason {
   // A reader takes "no clear difference" to mean that one was looked for.
   claim (result == :no_clear_gap) == any summary in summaries {
@@ -62,19 +62,24 @@ pub fn why_nothing_differs(
   }
 
   claim match result {
-    :nobody => group.count == 0
-    :nobody_else => group.count == everyone.count
+    :nobody => headcount.group == 0
+    :everyone => headcount.others + headcount.not_asked + headcount.skipped == 0
+    :nobody_else => headcount.others == 0 and headcount.not_asked + headcount.skipped != 0
     :small_group => group.effective_count() < 30
     else => true
   }
+
+  // A larger sample wouldn't help a group that has nobody to be compared with.
+  claim if headcount.others == 0 { result != :small_group and result != :small_bases }
 
   compared = summaries.any(it => {
     it.cut == cut and is_large_enough(it.group.base) and is_large_enough(it.others.base)
   })
 
   if compared { return :no_clear_gap }
-  if group.count == 0 { return :nobody }
-  if group.count == everyone.count { return :nobody_else }
+  if headcount.group == 0 { return :nobody }
+  if headcount.group == headcount.total() { return :everyone }
+  if headcount.others == 0 { return :nobody_else }
   if is_large_enough(group) { :small_bases } else { :small_group }
 }
 

@@ -48,13 +48,17 @@ view Differences() {
 }
 
 fn why_nothing_differs() -> Text {
-  match findings.why_nothing_differs(survey.summaries, survey.cut, survey.group, survey.everyone) {
+  // Those who are left out are outside the group too, and there may be plenty of them.
+  other_side = if survey.headcount.left_out() == 0 { "outside it" } else { "among everyone else" }
+  match findings.why_nothing_differs(survey.summaries, survey.cut, survey.group, survey.headcount) {
     :nobody => "Nobody gave all of these answers. Try taking one away."
-    :nobody_else => "That's everyone, so there's nobody to compare them with."
+    :everyone => "That's everyone, so there's nobody to compare them with."
+    :nobody_else =>
+      "Nobody else answered every clicked question, " + "so there's nobody to compare them with."
     :small_group => "This group has an effective sample of only {survey.group.effective_count()}. "
       + "It takes {least_effective_count} before a difference is marked."
     :small_bases => "Nothing was tested, since no question has an effective sample of "
-      + "{least_effective_count} both in this group and outside it."
+      + "{least_effective_count} both in this group and {other_side}."
     :no_clear_gap => "No clear difference can be shown."
   }
 }

@@ -52,6 +52,9 @@ test "a follow-up's first finding doesn't just repeat who was asked" {
 const nothing_tested = "Nothing was tested, since no question has an effective sample of 30 "
   + "both in this group and outside it."
 
+const nobody_else =
+  "Nobody else answered every clicked question, so there's nobody to compare them with."
+
 test "a group with nothing marked has a reason in place of findings" {
   (answers, reason) = each(
     (
@@ -65,6 +68,12 @@ test "a group with nothing marked has a reason in place of findings" {
     ),
     ("capital.north.coast.valleys", nothing_tested),
     ("under_30.coast", nothing_tested),
+    ("very_easy.fairly_easy.fairly_hard.very_hard", nobody_else),
+    (
+      "very_easy.fairly_easy.fairly_hard",
+      "Nothing was tested, since no question has an effective sample of 30 "
+        + "both in this group and among everyone else.",
+    ),
     ("good.from_25k", "No clear difference can be shown."),
   )
   tab = open_tab("/?cut={answers}")

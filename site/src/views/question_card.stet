@@ -44,7 +44,7 @@ pub view QuestionCard(summary: Summary) {
   }
 }
 
-fn shows_everyone(summary: Summary) -> Bool { summary.group.people() == survey.everyone.count }
+fn shows_everyone(summary: Summary) -> Bool { summary.headcount.group == summary.headcount.total() }
 
 fn instructions(question: Question) -> Text {
   audience = match gate(question) {
@@ -75,13 +75,24 @@ fn shortage(summary: Summary) -> Text? {
   if group.people() == 0 { return "Nobody is in this group." }
   if group.not_asked == group.people() { return "None of these people were asked this." }
   if group.base.count == 0 { return "Everyone here who was asked this skipped it." }
+  if others.base.count == 0 and not shows_everyone(summary) {
+    return "{why_nobody_else(summary)}, so nothing is marked."
+  }
+
   if not is_large_enough(group.base) {
     return "Effective sample under {least_effective_count}, so nothing is marked."
   }
 
-  if others.people() == 0 or is_large_enough(others.base) { return none }
-  if others.not_asked == others.people() { return "Nobody else was asked, so nothing is marked." }
+  if shows_everyone(summary) or is_large_enough(others.base) { return none }
   "Their effective sample is under {least_effective_count}, so nothing is marked."
+}
+
+fn why_nobody_else(summary: Summary) -> Text {
+  // This counts the whole sample, since someone who is left out may still have been asked.
+  asked = survey.people.count(person => person.was_asked(summary.question))
+  if asked == summary.group.base.count + summary.group.skipped { return "Nobody else was asked" }
+  if summary.others.people() == 0 { return "Nobody else answered every clicked question" }
+  "Nobody else answered both this and every clicked question"
 }
 
 view Base(response: Response) {

@@ -1,5 +1,6 @@
 import test_tabs { css, open_tab }
 import ../reading { headcount, on_card, on_row, pick }
+import ../rules/questionnaire
 
 with test_tabs
 
@@ -170,4 +171,28 @@ test "17 others are too few for a mark, however many were left out" {
     "Compared with 17 others who answered.",
     "Their effective sample is under 30, so nothing is marked.",
   ]
+}
+
+test "having nobody left to compare is the reason given, even for a group that's too small" {
+  (targets, hatched) = each(("", 0), ("97.1.1.1.1.1.1.1.96", 1))
+  tab = open_tab("/?cut=very_easy.fairly_easy.fairly_hard.very_hard&targets={targets}")
+  expect tab.count(css("#question-age .shaky")) == hatched
+  reason = "Nobody else answered every clicked question"
+  expect tab.texts(css(".findings p")) == ["{reason}, so there's nobody to compare them with."]
+  for question in questionnaire.Question.all.filter(it => it != :app) {
+    expect on_card(tab, question, ".caveats p") == ["{reason}, so nothing is marked."]
+  }
+}
+
+test "a card doesn't say that nobody else was asked, if some of those left out were" {
+  // Some who booked in the app skipped Income.
+  tab = open_tab("/?cut=by_app.under_25k.from_25k.from_50k.from_80k")
+  expect on_card(tab, :app, ".caveats p")
+    == ["Nobody else answered both this and every clicked question, so nothing is marked."]
+}
+
+test "a cut that takes in all 1,200 keeps its fixed shares, and needs no warning" {
+  tab = open_tab("/?cut=under_30.from_30.from_45.from_60")
+  expect tab.count(css(".margin", text: "fixed")) == 9
+  expect tab.count(css(".warning")) == 0
 }
