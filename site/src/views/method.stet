@@ -31,8 +31,9 @@ pub view Method() {
       example={Settings { cut: Cut { answers: [:under_30, :from_30, :horror] } }}
     >
       "Two answers to one question mean either, and answers to different questions mean both. A "
-      "question isn't cut by its own answers. “Everyone else” is every respondent outside the group, "
-      "even one who skipped the question that you clicked, or was never asked it."
+      "question isn't cut by its own answers. “Everyone else” is the people outside the group who "
+      "answered every question in the cut. Anyone who skipped one, or was never asked it, is on "
+      "neither side, since we don't know what they would have said."
     </Topic>
     <Topic
       title="Bases"

@@ -20,3 +20,9 @@ test "following an example keeps the targets that the reader entered" {
   tab.click("Weighting")
   expect tab.value("18–29") == "18"
 }
+
+test "Method says who everyone else is, and who is on neither side" {
+  shown = open_tab("/?section=method").screen()
+  expect shown.contains("the people outside the group who answered every question in the cut")
+  expect shown.contains("Anyone who skipped one, or was never asked it, is on neither side")
+}
