@@ -51,7 +51,9 @@ pub fn sides(cut: Cut, count: Headcount) -> Text? {
     + " {count.not_asked.with_commas()} not asked and {count.skipped.with_commas()} skipped."
 }
 
-fn how_many(count: Int) -> Text { if count == 0 { "nobody" } else { count.with_commas() } }
+fn how_many(count: Int) -> Text {
+  if count == 0 { "nobody" } else { count.with_commas() }
+}
 
 pub table arrow(verdict: Verdict) -> Str {
   :higher => "▲"

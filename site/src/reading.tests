@@ -9,7 +9,9 @@ pub fn on_card(tab: BrowserTab, question: Question, part: Str) -> List<Text> {
 
 // An answer's share, margin, count and mark.
 pub fn on_row(tab: BrowserTab, answer: Answer) -> List<Text> {
-  ["share", "margin", "count", "mark"].flat_map(part => tab.texts(css("#answer-{answer.name} .{part}")))
+  ["share", "margin", "count", "mark"].flat_map(
+    part => tab.texts(css("#answer-{answer.name} .{part}"))
+  )
 }
 
 pub fn pick(tab: BrowserTab, answer: Answer) { tab.click(css("#answer-{answer.name}")) }

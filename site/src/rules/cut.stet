@@ -151,12 +151,9 @@ pub fn Cut.split(self, people: [Person]) -> Split {
 
   var split = Split {}
   for person in people {
-    if @includes(person) {
-      split.group.push(person)
-      continue
-    }
-
+    prove if @includes(person) { @outcome(person) == :answered }
     match @outcome(person) {
+      :answered if @includes(person) => split.group.push(person)
       :answered => split.others.push(person)
       :not_asked => split.not_asked.push(person)
       :skipped => split.skipped.push(person)
@@ -164,6 +161,21 @@ pub fn Cut.split(self, people: [Person]) -> Split {
   }
 
   split
+}
+
+// Taking out those who didn't answer leaves both sides as they were.
+pub proof fn sides_ignore_blanks(cut: Cut, people: [Person]) {
+  spec kept = people.filter(it => cut.is_answered_by(it))
+  claim identical(kept.filter(it => cut.includes(it)), people.filter(it => cut.includes(it)))
+  claim identical(
+    kept.filter(it => not cut.includes(it) and cut.is_answered_by(it)),
+    people.filter(it => not cut.includes(it) and cut.is_answered_by(it)),
+  )
+
+  if people.last() is some(last) {
+    prove if cut.includes(last) { cut.is_answered_by(last) }
+    sides_ignore_blanks(cut, people[..people.size - 1])
+  }
 }
 
 // How many people are in each part of a split, unweighted.

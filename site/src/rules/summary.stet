@@ -1,5 +1,5 @@
 // The figures for one question, for the people in a cut and for everyone else.
-import ./cut { Cut, Headcount }
+import ./cut { Cut, Headcount, sides_ignore_blanks }
 import ./estimate { Confidence, Proportion, Verdict, compare, points_the_right_way }
 import ./person { Person }
 import ./questionnaire { Answer, Question }
@@ -104,14 +104,6 @@ pub fn summarize(
 
   claim every row in result.rows { row.verdict == compare(row.group, row.others, confidence) }
 
-  // Every figure above comes from these people, and none of them left a clicked question blank,
-  // unless it's this one.
-  claim every answer in clicked.answers {
-    answer.question == question
-      or ((every person in inside { person.outcome(answer.question) == :answered })
-        and (every person in outside { person.outcome(answer.question) == :answered }))
-  }
-
   // The headcount accounts for every person, by the cut's questions and not by this one.
   claim result.headcount.group == inside.size and result.headcount.others == outside.size
   claim result.headcount.not_asked == people.count(person => shown.outcome(person) == :not_asked)
@@ -134,4 +126,29 @@ pub fn summarize(
   })
 
   Summary { question, cut, headcount: split.headcount(), group, others, rows }
+}
+
+// Nobody counts on a card who left a question in its cut blank, since taking them all out of the
+// sample changes no share, base or mark.
+pub proof fn blanks_count_for_nothing(
+  people: [Person],
+  kept: [Person],
+  clicked: Cut,
+  question: Question,
+  confidence: Confidence,
+) {
+  require identical(kept, people.filter(person => clicked.without(question).is_answered_by(person)))
+
+  spec whole = summarize(people, clicked, question, confidence)
+  spec trimmed = summarize(kept, clicked, question, confidence)
+  claim whole.group == trimmed.group and whole.others == trimmed.others
+  claim whole.rows == trimmed.rows
+
+  sides_ignore_blanks(clicked.without(question), people)
+  prove whole.rows.size == trimmed.rows.size
+  prove every at in 0..whole.rows.size { whole.rows[at] == trimmed.rows[at] } by {
+    prove whole.rows[at].answer == trimmed.rows[at].answer
+    prove identical(whole.rows[at].group, trimmed.rows[at].group)
+    prove identical(whole.rows[at].others, trimmed.rows[at].others)
+  }
 }

@@ -1,6 +1,6 @@
 import test_tabs { css, open_tab }
 import ../reading { headcount, on_card, on_row, pick }
-import ../rules/questionnaire
+import ../rules/questionnaire { Question }
 
 with test_tabs
 
@@ -179,7 +179,7 @@ test "having nobody left to compare is the reason given, even for a group that's
   expect tab.count(css("#question-age .shaky")) == hatched
   reason = "Nobody else answered every clicked question"
   expect tab.texts(css(".findings p")) == ["{reason}, so there's nobody to compare them with."]
-  for question in questionnaire.Question.all.filter(it => it != :app) {
+  for question in Question.all.filter(it => it != :app) {
     expect on_card(tab, question, ".caveats p") == ["{reason}, so nothing is marked."]
   }
 }
