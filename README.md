@@ -30,8 +30,9 @@ is only tested.
 | Rule | Proved | Only tested |
 |-|-|-|
 | A click recuts every other question for those people. | A cut picks exactly the people who gave one of the clicked answers to each clicked question, in whatever order they were clicked. A question's figures are for the cut less that question's own answers, and that's the cut they report. | Keeping the cut in the address, and the words that describe it. |
+| A group is compared only with people who answered what was clicked. | Everyone else is exactly the people outside the group who answered every question in the card's cut. Taking those who didn't out of the sample changes no share, base or mark on that card. A card's counts of the group, everyone else, and those left out as not asked and as skipped are exact, and add up to the whole sample. Going by the counts that it's given, "How they differ from the rest" has "That's everyone" as its reason only if there are no others and nobody is left out, and never blames a small sample when there are no others. | The sentences that give those counts and reasons, and which shares say "fixed". |
 | People who were never asked a question stay out of its base. | A base is exactly the people who were asked and answered, each counted once however many answers they gave. The skipped and not-asked counts are exact, and the three make up the group. So it is for everyone else. A tick under "Why no pass" counts only after "No", and one under "Using the app" only after "In the app". A share is its answer's weight out of its base's, apart from rounding, and no answer outweighs its base. | Writing a share as a percentage. |
-| Filtering never changes anyone's weight. | A cut puts each person, unchanged, in the group or among the others. Every total for a question is the sum of the weights that its people came with. | That the page rakes the whole sample and not the group. Every member's weight is read back in six cuts, under the default targets, custom ones and none. |
+| Filtering never changes anyone's weight. | A cut puts each person, unchanged, in exactly one of the group, everyone else and those left out. Every total for a question is the sum of the weights that its people came with. | That the page rakes the whole sample and not the group. Every member's weight is read back in six cuts, under the default targets, custom ones and none. |
 | The exact unweighted count is always shown. | Every answer has a row, whose count is the number of people in the group who chose it. Each line of "How they differ from the rest" and "What weighting changes" is one of those rows, with that row's shares. | That the cards and both lists draw those counts, that each card gives everyone else's base, and that the group's count stays in view. |
 | No difference is marked when the effective sample is too small. | A marked answer, on a card or in "How they differ from the rest", has an effective sample of at least 30 on both sides, and so at least 30 real people. That list takes nothing from a card that shows a wider group. A comparison is refused as too small in no other case. "No clear difference" is the reason for an empty list exactly when some question was large enough to test. | That the page draws no other marks, and the reason that each card gives for having none. |
 | Marks show clear differences from everyone else. | ▲ goes only on a weighted share that's above everyone else's, and ▼ only on one below. "How they differ from the rest" is empty only if none of the group's cards has a mark. | Whether a gap is wide enough to mark, against a slow model, and how often equal groups get a mark. Which answers the two lists choose, and their order. |
