@@ -7,13 +7,15 @@ raw replies reject a monthly pass by 47% to 31%, and the weighted ones want it b
 - **Results.** Click any answer, and every other question is redrawn for those people, with margins
   of error, and with ▲ or ▼ where they clearly differ from everyone else. Click it again to let go.
   **Raw** turns the weights off, and **Figures** gives a question's numbers in full.
+- **Tables.** Read every question by age, or by any other question, with tests between the columns.
+  **Download tables** saves all eleven as one CSV.
 - **Weighting.** Play the raking step by step, change the known shares, and see what weights cost.
 - **Respondents.** Read each person's form and weight, or download the group as CSV.
 - **Method.** Read how the figures are made, with an example of each point to try.
 
-The cut, the targets and the confidence are in the address, so a link repeats a view and Back undoes
-a click. There's no server. The page is written in Stet, whose pages are experimental, and it has
-only been tried in Chromium.
+The cut, the targets, the confidence and the tables' columns are in the address, so a link repeats a
+view and Back undoes a click. There's no server. The page is written in Stet, whose pages are
+experimental, and it has only been tried in Chromium.
 
     stet run --watch    # serves the page, and needs Node 22.15 or later
     stet test           # runs the tests, a few of which need Chromium
@@ -80,6 +82,31 @@ in site/src/survey.tests work out their own, for every card, from the ticks and 
   decimals can put the smallest out by 14%.
 - Targets that are typed but not yet raked last until a reload, or until the targets in use change.
   Method's examples need the customer records, so with custom targets they open in a new tab.
+
+## The rules for Tables
+
+- "Columns by" picks the column question, which is Age if the address names none or an unknown one.
+  Each other question gets a table, whose columns are Total and then the column question's answers.
+- A table's cut is the clicked answers, less those to its own question and to the column question.
+  When that drops any, the table says who it shows. The bar above still counts the clicked group.
+- Tables and Results never disagree. A column has the shares, margins, counts and base that Results
+  gives for the table's cut plus that column's answer, and Total has those for the cut alone.
+  Rounding, "fixed" and the dash for an empty base are the same too.
+- Total includes people who didn't answer the column question. When its base has any, the table says
+  how many are in no other column, as not asked and as skipped.
+- If the column question takes one answer, its columns are lettered from A, and a cell lists the
+  columns that it's clearly higher than, by the test that Results uses.
+- If it takes several, the columns share people and have no letters. A cell gets ▲ or ▼ against those
+  in the table's cut who answered the column question without giving that column's answer. Results
+  compares with everyone else, inside that cut or not, so with a cut its marks can differ.
+- No test has the same person on both sides, and no two columns are each marked higher than the other.
+  Total is never tested. Each test stands alone, with no correction for many comparisons.
+- Nothing is marked unless both sides have an effective sample of at least 30 for that question. A
+  column says "Not tested" if it's under 30, or all that it could be compared with is, even if empty.
+- The download has a line for each cell, by question, then answer, then column. Share and Margin are
+  points to one decimal, and are empty for an empty base. Margin may be "fixed". Mark is the letters,
+  "higher", "lower" or "not tested", and is empty for Total and for no clear difference. Cut is that
+  table's own. Weights is "Raw", "Customer records", or all nine custom targets.
 
 ## The code
 
