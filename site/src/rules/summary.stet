@@ -55,7 +55,7 @@ spec fn is_response_of(found: Response, people: [Person], question: Question) ->
     and found.base.count + found.skipped + found.not_asked == people.size
 }
 
-fn response(people: [Person], question: Question) -> Response {
+pub fn response(people: [Person], question: Question) -> Response {
   claim is_response_of(result, people, question)
 
   Response {
@@ -66,7 +66,7 @@ fn response(people: [Person], question: Question) -> Response {
 }
 
 // The base is people and not ticks, even if a question takes several answers.
-fn proportion(people: [Person], answer: Answer, base: Tally) -> Proportion {
+pub fn proportion(people: [Person], answer: Answer, base: Tally) -> Proportion {
   proved require adds_up(base, answerers(people, answer.question))
   claim is_proportion_of(result, people, answer)
   claim result.base == base

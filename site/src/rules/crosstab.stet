@@ -1,0 +1,62 @@
+// A cross-table: one question's figures, side by side for each answer to another question.
+import ./cut { Cut }
+import ./estimate { Proportion }
+import ./person { Person }
+import ./questionnaire { Answer, Question }
+import ./summary { Response, proportion, response }
+
+// What some people said to a question, with a row for each of its answers, in order.
+pub type Figures { pub readonly response: Response, pub readonly rows: List<Proportion> }
+
+fn figures(people: [Person], question: Question) -> Figures {
+  found = response(people, question)
+  rows = question.answers().map(answer => proportion(people, answer, found.base))
+  Figures { response: found, rows }
+}
+
+// The people in a table's cut who gave one answer to the column question.
+pub data Column { key answer: Answer, group: Figures }
+
+fn column_for(members: [Person], answer: Answer, question: Question) -> Column {
+  Column { answer, group: figures(members.filter(person => person.chose(answer)), question) }
+}
+
+// The people in Total's base who are in no other column, for not answering the column question.
+pub data Unplaced { not_asked: Int, skipped: Int }
+
+fn unplaced(members: [Person], question: Question, columns_by: Question) -> Unplaced {
+  base = members.filter(person => person.outcome(question) == :answered)
+  Unplaced {
+    not_asked: base.count(person => person.outcome(columns_by) == :not_asked),
+    skipped: base.count(person => person.outcome(columns_by) == :skipped),
+  }
+}
+
+pub data Crosstab {
+  key question: Question,
+  columns_by: Question,
+  cut: Cut,
+  total: Figures,
+  columns: List<Column>,
+  unplaced: Unplaced,
+}
+
+// A table isn't cut by the column question either, since that would empty the other columns.
+fn crosstab(people: [Person], clicked: Cut, question: Question, columns_by: Question) -> Crosstab {
+  cut = clicked.without(columns_by).without(question)
+  members = people.filter(person => cut.includes(person))
+  Crosstab {
+    question,
+    columns_by,
+    cut,
+    total: figures(members, question),
+    columns: columns_by.answers().map(answer => column_for(members, answer, question)),
+    unplaced: unplaced(members, question, columns_by),
+  }
+}
+
+pub fn tabulate(people: [Person], clicked: Cut, columns_by: Question) -> List<Crosstab> {
+  Question.all
+    .filter(question => question != columns_by)
+    .map(question => crosstab(people, clicked, question, columns_by))
+}
