@@ -5,6 +5,7 @@ import ./views/cut_bar { CutBar }
 import ./views/method { Method }
 import ./views/respondents { Respondents }
 import ./views/results { Results }
+import ./views/tables { Tables }
 import ./views/weighting { Weighting }
 
 view Page() {
@@ -33,13 +34,14 @@ view Page() {
       </tabs.Tabs>
     </div>
   </header>
-  if survey.section is :results | :respondents {
+  if survey.section is :results | :tables | :respondents {
     <div class="pinned"><div class="frame"><CutBar/></div></div>
   }
   <main>
     <tabs.Panel id="sections" class="frame">
       match survey.section {
         :results => <Results/>
+        :tables => <Tables/>
         :weighting => <Weighting/>
         :respondents => <Respondents/>
         :method => <Method/>

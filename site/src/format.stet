@@ -23,6 +23,13 @@ pub fn range(found: Estimate?) -> Text {
 
 pub fn margin(share: F64) -> Text { "±{(share * 100.0).to_fixed(1)}" }
 
+pub fn share_of(found: Estimate?) -> Text { found.map(it => percent(it.share)) else "–" }
+
+pub fn margin_of(found: Estimate?, is_fixed: Bool) -> Text {
+  if is_fixed { return "fixed" }
+  found.map(it => margin(it.margin())) else "–"
+}
+
 pub fn people(count: Int) -> Text {
   if count == 1 { "1 person" } else { "{count.with_commas()} people" }
 }

@@ -17,3 +17,17 @@ pub fn on_row(tab: BrowserTab, answer: Answer) -> List<Text> {
 pub fn pick(tab: BrowserTab, answer: Answer) { tab.click(css("#answer-{answer.name}")) }
 
 pub fn headcount(tab: BrowserTab) -> Text { tab.texts(css(".headcount")).join("") }
+
+pub fn on_table(tab: BrowserTab, question: Question, part: Str) -> List<Text> {
+  tab.texts(css("#table-{question.name} {part}"))
+}
+
+// A part of each of an answer's cells in its table, starting with Total's.
+pub fn across(tab: BrowserTab, answer: Answer, part: Str) -> List<Text> {
+  tab.texts(css("#row-{answer.name} {part}"))
+}
+
+// A cell's share, margin and count. Total is column 0.
+pub fn in_cell(tab: BrowserTab, answer: Answer, column: Int) -> List<Text> {
+  [".share", ".margin", ".count"].map(part => across(tab, answer, part)[column])
+}

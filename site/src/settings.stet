@@ -1,11 +1,12 @@
 // Everything that a reader has chosen. It lives in the address, so a link repeats a view exactly.
 import ./rules/cut { Cut }
 import ./rules/estimate { Confidence }
-import ./rules/questionnaire { Answer }
+import ./rules/questionnaire { Answer, Question }
 import ./rules/targets { Targets, customer_records }
 
 pub table Section | label: Str {
   results         | "Results"
+  tables          | "Tables"
   weighting       | "Weighting"
   respondents     | "Respondents"
   method          | "Method"
@@ -17,6 +18,7 @@ pub data Settings {
   is_weighted: Bool = true,
   confidence: Confidence = :usual,
   targets: Targets = customer_records,
+  columns_by: Question = :age,
 }
 
 // Anything that can't be understood is left at its default, since anyone can edit an address.
@@ -32,6 +34,7 @@ pub fn Settings.read(parameter: fn(Str) -> Text) -> Settings {
     is_weighted: parameter("weights") != "off",
     confidence: Confidence.all.first_where(confidence => confidence.percent == level) else :usual,
     targets: Targets.from_percents(percents) else customer_records,
+    columns_by: Question.from_name(parameter("columns")) else :age,
   }
 }
 
@@ -39,6 +42,7 @@ pub fn Settings.read(parameter: fn(Str) -> Text) -> Settings {
 fn Settings.parameters(self) -> Map<Text, Text> {
   var found = Map<Text, Text>()
   if @section != :results { found["section"] = @section.name }
+  if @columns_by != :age { found["columns"] = @columns_by.name }
   if not @cut.is_everyone() {
     found["cut"] = @cut.answers.map(answer => answer.name).join(".")
   }

@@ -6,11 +6,12 @@ test "settings are read back from their own parameters" (
   is_weighted: Bool,
   confidence: Confidence,
   first: Percent,
+  columns_by: Question,
 ) {
   // The targets are built here, since random ones hardly ever add up.
   targets = Targets.from_percents([first, 98 - first, 1, 1, 1, 1, 1, 97 - first, first])
     else customer_records
-  settings = Settings { section, cut, is_weighted, confidence, targets }
+  settings = Settings { section, cut, is_weighted, confidence, targets, columns_by }
   parameters = settings.parameters()
   in_order = Cut { answers: Answer.all.filter(answer => settings.cut.answers.has(answer)) }
   expect Settings.read(name => parameters.get(name) else "")

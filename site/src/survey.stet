@@ -1,13 +1,14 @@
 // The page's state, and the figures that follow from it.
 import router
+import ./rules/crosstab { tabulate }
 import ./rules/cut { Cut }
 import ./rules/estimate { Confidence }
 import ./rules/invention
 import ./rules/questionnaire { Answer, Question }
 import ./rules/raking { rake }
-import ./rules/summary { summarize }
+import ./rules/summary { Response, summarize }
 import ./rules/tally { tally }
-import ./rules/targets { Targets }
+import ./rules/targets { Targets, weighting_questions }
 import ./settings { Section, Settings }
 
 live chosen = Settings.read(name => router.query(name) else "")
@@ -17,6 +18,7 @@ pub live cut = @chosen.cut
 pub live is_weighted = @chosen.is_weighted
 pub live confidence = @chosen.confidence
 pub live targets = @chosen.targets
+pub live columns_by = @chosen.columns_by
 
 pub live respondents = invention.survey()
 
@@ -32,6 +34,12 @@ pub live headcount = @split.headcount()
 pub live members = @split.group
 pub live group = tally(@members, _ => true)
 pub live summaries = Question.all.map(question => summarize(@people, @cut, question, @confidence))
+pub live crosstabs = tabulate(@people, @cut, @columns_by)
+
+// Whether raking set this group's shares, as it does only for the whole sample's ages and regions.
+pub fn is_fixed(question: Question, shown: Response) -> Bool {
+  @is_weighted and weighting_questions.has(question) and shown.people() == @respondents.size
+}
 
 // Each change is a step in the browser's history, so Back undoes it.
 fn choose(next: Settings) {
@@ -47,5 +55,7 @@ pub fn toggle(answer: Answer) { set_cut(@cut.toggled(answer)) }
 pub fn set_weighted(is_on: Bool) { choose(Settings { ..@chosen, is_weighted: is_on }) }
 
 pub fn set_targets(next: Targets) { choose(Settings { ..@chosen, targets: next }) }
+
+pub fn set_columns_by(next: Question) { choose(Settings { ..@chosen, columns_by: next }) }
 
 pub fn set_confidence(level: Confidence) { choose(Settings { ..@chosen, confidence: level }) }

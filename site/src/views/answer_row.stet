@@ -22,10 +22,8 @@ pub view AnswerRow(row: Row, is_fixed: Bool) {
         " vs {format.percent(theirs.share)}"
       }
     </span>
-    <span class="share">{found.map(it => format.percent(it.share)) else "–"}</span>
-    <span class="margin">
-      if is_fixed { "fixed" } else { {found.map(it => format.margin(it.margin())) else "–"} }
-    </span>
+    <span class="share">{format.share_of(found)}</span>
+    <span class="margin">{format.margin_of(found, is_fixed)}</span>
     <span class="count">{row.group.part.count.with_commas()}</span>
     <span class="sr-only">
       if row.group.part.count == 1 { " person" } else { " people" }

@@ -3,7 +3,6 @@ import icons { Icon }
 import ../rules/estimate { is_large_enough, least_effective_count }
 import ../rules/questionnaire { Question, gate }
 import ../rules/summary { Response, Summary }
-import ../rules/targets { weighting_questions }
 import ../survey
 import ./answer_row { AnswerRow }
 import ./figures_dialog { FiguresDialog }
@@ -12,13 +11,11 @@ pub view QuestionCard(summary: Summary) {
   var shows_figures = false
 
   question = summary.question
-  is_fixed = survey.is_weighted and weighting_questions.has(question) and shows_everyone(summary)
+  is_fixed = survey.is_fixed(question, summary.group)
 
   <section class="panel question" id="question-{question.name}">
     <header>
-      <p class="eyebrow">"Q{Int(question) + 1} · {question.topic}"</p>
-      <h2>{question.wording}</h2>
-      <p class="note instructions">{instructions(question)}</p>
+      <QuestionTitle question={question}/>
       <button
         class="small ghost"
         aria-label="Figures for {question.topic}"
@@ -45,6 +42,12 @@ pub view QuestionCard(summary: Summary) {
 }
 
 fn shows_everyone(summary: Summary) -> Bool { summary.headcount.group == summary.headcount.total() }
+
+pub view QuestionTitle(question: Question) {
+  <p class="eyebrow">"Q{Int(question) + 1} · {question.topic}"</p>
+  <h2>{question.wording}</h2>
+  <p class="note instructions">{instructions(question)}</p>
+}
 
 fn instructions(question: Question) -> Text {
   audience = match gate(question) {

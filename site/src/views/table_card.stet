@@ -1,0 +1,109 @@
+// One question's cross-table: a row for each answer, and then the base of each column.
+import fields
+import extra/data_table
+import ../format
+import ../rules/crosstab { Crosstab, Figures }
+import ../rules/questionnaire { Question }
+import ../rules/summary { Response }
+import ../survey
+import ./question_card { QuestionTitle }
+
+data Line { label: Text, row: Int }
+
+Line is fields.Fields
+
+table BasePart | label: Str {
+  base         | "Base"
+  effective    | "Effective sample"
+  skipped      | "Skipped"
+  not_asked    | "Not asked"
+}
+
+fn BasePart.count(self, response: Response) -> Int {
+  match self {
+    :base => response.base.count
+    :effective => response.base.effective_count()
+    :skipped => response.skipped
+    :not_asked => response.not_asked
+  }
+}
+
+pub view TableCard(crosstab: Crosstab) {
+  live lines = lines_for(crosstab.question)
+  live columns = [
+    data_table.column("label", "Answer", sortable: false),
+    data_table.column("total", "Total", has_data: false),
+  ]
+    + crosstab.columns.map(
+      it => data_table.column(it.answer.name, it.answer.label, has_data: false)
+    )
+  live table = data_table.table(@lines, it => it.label, @columns)
+
+  <section class="panel stack" id="table-{crosstab.question.name}">
+    <header><QuestionTitle question={crosstab.question}/></header>
+    if crosstab.cut != survey.cut {
+      <p class="note scope">
+        "This table shows "<strong>"“{crosstab.cut.describe()}”"</strong>
+        ". It isn't cut by its own question, or by the column question."
+      </p>
+    }
+    <data_table.Table
+      table={@table}
+      label="{crosstab.question.topic} by {crosstab.columns_by.topic}"
+      cards={false}
+      class="pin-first crosstab"
+    >
+      view body() {
+        for line in @lines key line.row { <AnswerLine crosstab={crosstab} line={line}/> }
+        for part in BasePart.all { <BaseLine crosstab={crosstab} part={part}/> }
+      }
+    </data_table.Table>
+    <UnplacedNote crosstab={crosstab}/>
+  </section>
+}
+
+fn lines_for(question: Question) -> List<Line> {
+  answers = question.answers()
+  List.filled_by(answers.size, row => Line { label: answers[row].label, row })
+}
+
+view AnswerLine(crosstab: Crosstab, line: Line) {
+  (question, row) = (crosstab.question, line.row)
+
+  <tr id="row-{question.answers()[row].name}">
+    <th scope="row">{line.label}</th>
+    <td><Cell question={question} figures={crosstab.total} row={row}/></td>
+    for column in crosstab.columns {
+      <td><Cell question={question} figures={column.group} row={row}/></td>
+    }
+  </tr>
+}
+
+view Cell(question: Question, figures: Figures, row: Int) {
+  found = figures.rows[row].estimate(survey.confidence)
+  is_fixed = survey.is_fixed(question, figures.response)
+
+  <span class="share">{format.share_of(found)}</span>
+  <span class="margin">" {format.margin_of(found, is_fixed)} "</span>
+  <span class="count">{format.people(figures.rows[row].part.count)}</span>
+}
+
+view BaseLine(crosstab: Crosstab, part: BasePart) {
+  <tr class="base-line {part.name}">
+    <th scope="row">{part.label}</th>
+    <td>{part.count(crosstab.total.response).with_commas()}</td>
+    for column in crosstab.columns { <td>{part.count(column.group.response).with_commas()}</td> }
+  </tr>
+}
+
+view UnplacedNote(crosstab: Crosstab) {
+  (not_asked, skipped) = (crosstab.unplaced.not_asked, crosstab.unplaced.skipped)
+
+  if not_asked + skipped > 0 {
+    <p class="note unplaced">
+      "Total's base has {format.people(not_asked + skipped)} in no other column, for not answering "
+      "“{crosstab.columns_by.topic}”: {not_asked.with_commas()} not asked and "
+      "{skipped.with_commas()} skipped."
+    </p>
+  }
+}
