@@ -2,7 +2,7 @@
 import ./rules/cut { Cut, Headcount }
 import ./rules/estimate { Estimate, Verdict }
 import ./rules/person { Person, in_people }
-import ./rules/questionnaire { Question }
+import ./rules/questionnaire { Answer, Question }
 
 // Only nobody is 0%, and only everybody is 100%.
 pub fn percent(share: F64) -> Text {
@@ -74,7 +74,17 @@ claim every verdict: Verdict {
     and (arrow(verdict) != "") == verdict.is_marked
 }
 
+// The letter of this answer's column in a table.
+pub fn letter(answer: Answer) -> Text {
+  if answer.question.kind == :several_answers { return "" }
+  position = answer.question.answers().find(answer) else panic("a question lists its answers")
+  "{Char(u8(Int('A') + position))}"
+}
+
+pub fn letters(answers: [Answer]) -> Text { answers.map(letter).join("") }
+
 expect [0.0, 0.004, 0.005, 0.125, 0.996, 1.0].map(percent)
   == ["0%", "<1%", "1%", "13%", ">99%", "100%"]
 
 expect margin(0.0349) == "±3.5"
+expect letters(Question.region.answers()) == "ABCDE"

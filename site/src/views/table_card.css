@@ -5,14 +5,27 @@ header { display: grid; gap: 0.2rem }
 .crosstab { margin-inline: 0; padding-inline: 0 }
 
 .crosstab :global(th) { color: var(--foreground) }
-.crosstab :global(thead th) { font-weight: 600 }
+.crosstab :global(thead th) { padding-block: 0.4rem; font-weight: 600; vertical-align: top }
 
-.crosstab th[scope="row"] { width: 14rem; border-bottom: 1px solid var(--border) }
+.crosstab th[scope="row"] {
+  width: 14rem;
+  border-bottom: 1px solid var(--border);
+  box-shadow: inset -1px 0 var(--border);
+}
 
 td { font-variant-numeric: tabular-nums }
 .share { font-weight: 700 }
 .margin, .count { color: var(--muted-foreground); font-size: 0.8rem }
 .count { display: block }
+.mark { font-size: 0.85rem; font-weight: 700; letter-spacing: 0.04em }
+
+.untested { font-size: 0.72rem }
+.untested, .untested span { display: block }
+.untested span { font-weight: 400 }
+
+.crosstab .shaded {
+  background-image: repeating-linear-gradient(135deg, #8a847b24 0 1px, transparent 1px 6px);
+}
 
 .crosstab .base-line > * {
   height: auto;

@@ -2,8 +2,8 @@
 import fields
 import extra/data_table
 import ../format
-import ../rules/crosstab { Crosstab, Figures }
-import ../rules/questionnaire { Question }
+import ../rules/crosstab { Crosstab, Figures, Mark }
+import ../rules/questionnaire { Answer, Question }
 import ../rules/summary { Response }
 import ../survey
 import ./question_card { QuestionTitle }
@@ -53,6 +53,13 @@ pub view TableCard(crosstab: Crosstab) {
       cards={false}
       class="pin-first crosstab"
     >
+      view header(index, heading) {
+        if crosstab.columns.first_where(it => it.answer.name == heading.field) is some(column) {
+          <ColumnHeading answer={column.answer} is_tested={crosstab.is_tested(column)}/>
+        } else {
+          <data_table.Header table={@table} index={index} column={heading}/>
+        }
+      }
       view body() {
         for line in @lines key line.row { <AnswerLine crosstab={crosstab} line={line}/> }
         for part in BasePart.all { <BaseLine crosstab={crosstab} part={part}/> }
@@ -67,25 +74,57 @@ fn lines_for(question: Question) -> List<Line> {
   List.filled_by(answers.size, row => Line { label: answers[row].label, row })
 }
 
+view ColumnHeading(answer: Answer, is_tested: Bool) {
+  letter = format.letter(answer)
+
+  <th scope="col">
+    {answer.label}
+    if not letter.is_empty() { <span class="verdict-higher">" ({letter})"</span> }
+    if not is_tested {
+      <span class="untested warning">" Not tested: "<span>"too few to compare"</span></span>
+    }
+  </th>
+}
+
 view AnswerLine(crosstab: Crosstab, line: Line) {
   (question, row) = (crosstab.question, line.row)
 
   <tr id="row-{question.answers()[row].name}">
     <th scope="row">{line.label}</th>
-    <td><Cell question={question} figures={crosstab.total} row={row}/></td>
+    <Cell question={question} figures={crosstab.total} row={row} mark={none}/>
     for column in crosstab.columns {
-      <td><Cell question={question} figures={column.group} row={row}/></td>
+      mark = crosstab.mark(column, row, survey.confidence)
+      <Cell question={question} figures={column.group} row={row} mark={mark}/>
     }
   </tr>
 }
 
-view Cell(question: Question, figures: Figures, row: Int) {
+view Cell(question: Question, figures: Figures, row: Int, mark: Mark?) {
   found = figures.rows[row].estimate(survey.confidence)
   is_fixed = survey.is_fixed(question, figures.response)
 
-  <span class="share">{format.share_of(found)}</span>
-  <span class="margin">" {format.margin_of(found, is_fixed)} "</span>
-  <span class="count">{format.people(figures.rows[row].part.count)}</span>
+  <td class.shaded={mark?.verdict == :too_few}>
+    <span class="share">{format.share_of(found)}</span>
+    <span class="margin">" {format.margin_of(found, is_fixed)} "</span>
+    if mark is some(made) and made.verdict.is_marked { <CellMark mark={made}/> }
+    <span class="count">{format.people(figures.rows[row].part.count)}</span>
+  </td>
+}
+
+view CellMark(mark: Mark) {
+  (sign, against) = if mark.above.is_empty() {
+    (copy format.arrow(mark.verdict), "those who gave only other answers")
+  } else {
+    (format.letters(mark.above), mark.above.map(answer => answer.label).join(" and "))
+  }
+
+  <span
+    class="mark verdict-{mark.verdict.name}"
+    role="img"
+    aria-label="{mark.verdict.label} than {against}"
+  >
+    {sign}
+  </span>
 }
 
 view BaseLine(crosstab: Crosstab, part: BasePart) {

@@ -1,4 +1,5 @@
 // Every question as a cross-table, with columns by one that the reader picks.
+import ../rules/estimate { least_effective_count }
 import ../rules/questionnaire { Question }
 import ../survey
 import ./table_card { TableCard }
@@ -28,6 +29,28 @@ view Key() {
       if survey.is_weighted { "Weighted shares" } else { "Raw shares" }
       ", with margins at {survey.confidence.percent}% confidence. Counts are unweighted. To cut the "
       "tables, click answers on Results."
+    </li>
+    match survey.columns_by.kind {
+      :one_answer => <li>
+        <strong class="verdict-higher">"Letters"</strong>
+        " in a cell name the columns that it's clearly higher than, in the same row."
+      </li>
+      :several_answers => <li>
+        "“{survey.columns_by.topic}” takes several answers, so its columns share people and have no "
+        "letters. "
+        <span class="verdict-higher">"▲"</span>" is clearly higher, and "
+        <span class="verdict-lower">"▼"</span>
+        " clearly lower, than those in the table who answered "
+        "it without giving that column's answer."
+      </li>
+    }
+    <li>
+      <strong class="warning">"Not tested"</strong>
+      " means that a column, or all that it could be compared with, has an effective sample under "
+      "{least_effective_count}. It has no marks, but it may still differ."
+    </li>
+    <li>
+      "Total is never tested. Each test stands alone, with no correction for many comparisons."
     </li>
   </ul>
 }

@@ -9,7 +9,8 @@ test "Tables comes after Results, and has every other question by age" {
   tab.click("Tables")
   expect tab.texts(css("main option")) == Question.all.map(question => copy question.topic)
   expect tab.texts(css("main h2")) == Question.all[1..].map(question => copy question.wording)
-  expect on_table(tab, :pass, "thead th") == ["Answer", "Total", "18–29", "30–44", "45–59", "60+"]
+  expect on_table(tab, :pass, "thead th")
+    == ["Answer", "Total", "18–29 (A)", "30–44 (B)", "45–59 (C)", "60+ (D)"]
   expect on_table(tab, :pass, "tbody th")
     == ["Yes", "Maybe", "No", "Base", "Effective sample", "Skipped", "Not asked"]
 }

@@ -1,0 +1,93 @@
+import test_tabs { BrowserTab, css, open_tab }
+import ../reading { across, in_cell, on_table }
+
+with test_tabs
+
+// The mark in each of an answer's cells, starting with Total's.
+fn marks(tab: BrowserTab, answer: Answer) -> List<Text> {
+  List.filled_by(across(tab, answer, "td").size, column => {
+    across(tab, answer, "td:nth-of-type({column + 1}) .mark").join("")
+  })
+}
+
+fn untested(tab: BrowserTab, question: Question) -> List<Text> {
+  on_table(tab, question, "thead th")
+    .filter(heading => heading.contains("Not tested"))
+    .map(heading => heading.replace(" Not tested: too few to compare", ""))
+}
+
+test "a cell has the letters of the columns that it's clearly higher than" {
+  tab = open_tab("/?section=tables")
+  expect marks(tab, :would_buy) == ["", "BCD", "CD", "D", ""]
+  expect marks(tab, :capital)[1] == "CD"
+  expect marks(tab, :might_buy)[1] == "D"
+  expect untested(tab, :pass) == []
+  tab.type("Confidence", "99% confidence")
+  expect marks(tab, :might_buy)[1] == ""
+}
+
+test "a column that's too small says so, and neither has letters nor gives its own" {
+  tab = open_tab("/?section=tables")
+  expect untested(tab, :doubts) == ["18–29 (A)"]
+  expect across(tab, :too_dear, ".shaded .share") == ["75%"]
+  expect marks(tab, :too_dear)[1] == ""
+  expect marks(tab, :no_subscriptions)[4] == "BC"
+  expect on_table(tab, :doubts, ".mark").all(mark => not mark.contains("A"))
+}
+
+test "41 islanders are tested only without their weights" {
+  tab = open_tab("/?section=tables&columns=region")
+  expect on_table(tab, :pass, ".mark") == []
+  expect untested(tab, :pass) == ["Islands (E)"]
+  expect on_table(tab, :pass, ".base-line td:last-child")[..2] == ["41", "28"]
+  tab.click("Raw")
+  expect untested(tab, :pass) == []
+  expect marks(tab, :would_not_buy)[5] == "AD"
+  expect marks(tab, :would_buy).map(mark => mark.contains("E"))
+    == [false, true, false, true, true, false]
+}
+
+test "columns by a follow-up are tested among those who were asked it" {
+  expect marks(open_tab("/?section=tables&columns=app"), :would_buy)[1] == "B"
+}
+
+test "a large column says that it wasn't tested, if all the others are too small" {
+  tab = open_tab("/?section=tables&columns=pass")
+  expect untested(tab, :doubts) == ["Yes (A)", "Maybe (B)", "No (C)"]
+  tab.visit("/?section=tables&columns=region&cut=under_30.would_buy.capital")
+  expect untested(tab, :visits)
+    == ["Capital (A)", "North (B)", "Coast (C)", "Valleys (D)", "Islands (E)"]
+  expect on_table(tab, :visits, ".mark") == []
+}
+
+test "columns that share people have arrows, and no letters" {
+  tab = open_tab("/?section=tables&columns=films")
+  expect on_table(tab, :pass, "thead th")[2..]
+    == ["Action", "Comedy", "Drama", "Horror", "Family", "Documentary"]
+  expect tab.texts(css(".mark")).all(mark => mark == "▲" or mark == "▼")
+  expect marks(tab, :would_buy)[2..5] == ["", "▼", "▲"]
+  expect in_cell(tab, :would_buy, 2)[0] == "42%"
+  expect in_cell(tab, :would_buy, 3) == ["37%", "±5.2", "168 people"]
+  expect in_cell(tab, :would_buy, 4) == ["57%", "±8.3", "88 people"]
+}
+
+test "an arrow is against the rest of the table's cut, and not against everyone else" {
+  tab = open_tab("/?section=tables&columns=films&cut=under_30")
+  expect in_cell(tab, :would_buy, 4) == ["71%", "±13.2", "43 people"]
+  expect marks(tab, :would_buy)[4] == ""
+  expect untested(tab, :pass) == ["Family", "Documentary"]
+}
+
+test "the key explains the marks in use, and a screen reader gets them in words" {
+  tab = open_tab("/?section=tables")
+  expect tab.name_of(css("#row-would_buy .mark", text: "CD")) == "Clearly higher than 45–59 and 60+"
+  expect tab.has_text(
+    css(".key"),
+    "Letters in a cell name the columns that it's clearly higher than",
+  )
+  tab.type("Columns by", "Films")
+  expect tab.name_of(css("#row-would_buy td:nth-of-type(4) .mark"))
+    == "Clearly lower than those who gave only other answers"
+  expect tab.has_text(css(".key"), "its columns share people and have no letters")
+  expect not tab.has_text(css(".key"), "Letters in a cell")
+}
