@@ -19,6 +19,12 @@
 
 .masthead :global([role="tablist"]) { margin-top: 0.75rem; border: 0; box-shadow: none }
 
+/* All five tabs fit across a phone. */
+@media (width < 24rem) {
+  .masthead :global([role="tablist"]) { gap: 0.3rem; justify-content: space-between }
+  .masthead :global([role="tab"]) { font-size: 0.8rem }
+}
+
 /* The masthead is dark in both themes, so its tabs get colors of their own. */
 .masthead {
   --foreground: #fff;

@@ -12,6 +12,15 @@ test "every section fits a phone" {
   }
 }
 
+test "every section's tab is in view on a phone" {
+  set_time_limit(120s)
+  tab = open_tab("/")
+  for width in [390, 384, 375, 360, 320] {
+    tab.resize(width, 740)
+    expect not tab.overflows_horizontally(css("[role=tablist]"))
+  }
+}
+
 test "the exact count stays in view at the foot of the page" {
   set_time_limit(120s)
   tab = open_tab("/")

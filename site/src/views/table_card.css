@@ -10,10 +10,12 @@ header { display: grid; gap: 0.2rem }
 .crosstab th[scope="row"] {
   width: 14rem;
   border-bottom: 1px solid var(--border);
-  box-shadow: inset -1px 0 var(--border);
+  box-shadow: none;
 }
 
-td { font-variant-numeric: tabular-nums }
+/* Rows are whole pixels high, or the pinned labels' lines would miss those of their cells. */
+.crosstab td { height: 3.25rem; font-variant-numeric: tabular-nums }
+
 .share { font-weight: 700 }
 .margin, .count { color: var(--muted-foreground); font-size: 0.8rem }
 .count { display: block }
@@ -28,10 +30,17 @@ td { font-variant-numeric: tabular-nums }
 }
 
 .crosstab .base-line > * {
-  height: auto;
-  padding-block: 0.2rem;
+  height: 1.75rem;
+  padding-block: 0;
   color: var(--muted-foreground);
   font-size: 0.8rem;
 }
 
 .crosstab .base-line.base > * { color: var(--foreground); font-weight: 600 }
+
+/* Long labels wrap, so that a whole column fits beside the pinned answers. */
+@media (width < 50rem) {
+  .crosstab :global(th) { white-space: normal }
+  .crosstab th[scope="row"] { width: 6.75rem; min-width: 6.75rem }
+  .untested { white-space: nowrap }
+}

@@ -1,4 +1,4 @@
-import test_tabs { BrowserTab, css, open_tab }
+import test_tabs { BoundingBox, BrowserTab, css, open_tab }
 import ../reading { across, in_cell, on_table }
 
 with test_tabs
@@ -90,4 +90,29 @@ test "the key explains the marks in use, and a screen reader gets them in words"
     == "Clearly lower than those who gave only other answers"
   expect tab.has_text(css(".key"), "its columns share people and have no letters")
   expect not tab.has_text(css(".key"), "Letters in a cell")
+}
+
+fn is_between(box: BoundingBox, left: F64, right: F64) -> Bool {
+  left.round() <= box.x.round() and (box.x + box.width).round() <= right.round()
+}
+
+test "on a phone a table scrolls to its last column, with its answers still in view" {
+  set_time_limit(120s)
+  (width, question, columns_by) =
+    each((390, Question.pass, "films"), (320, Question.wish, "doubts"))
+  tab = open_tab("/?section=tables&columns={columns_by}")
+  tab.resize(width, 800)
+  card = "#table-{question.name}"
+  expect tab.overflows_horizontally(css("{card} .crosstab"))
+  tab.scroll_by(css("{card} .crosstab"), 2_000.0, 0.0)
+  frame = tab.bounding_box(css("{card} .crosstab"))
+  for answer in question.answers() {
+    label = tab.bounding_box(css("#row-{answer.name} th"))
+    last = tab.bounding_box(css("#row-{answer.name} td:last-child"))
+    expect is_between(label, frame.x, last.x)
+    expect is_between(last, label.x + label.width, frame.x + frame.width)
+    expect across(tab, answer, ".count").size == across(tab, answer, "td").size
+  }
+
+  expect not tab.overflows_horizontally(css("html"))
 }

@@ -52,5 +52,6 @@ view Key() {
     <li>
       "Total is never tested. Each test stands alone, with no correction for many comparisons."
     </li>
+    <li class="narrow-only">"Scroll a table sideways for its other columns."</li>
   </ul>
 }
