@@ -8,7 +8,7 @@ import ../rules/summary { Response }
 import ../survey
 import ./question_card { QuestionTitle }
 
-data Line { label: Text, row: Int }
+data Line { label: Text, part: BasePart? = none }
 
 Line is fields.Fields
 
@@ -60,9 +60,11 @@ pub view TableCard(crosstab: Crosstab) {
           <data_table.Header table={@table} index={index} column={heading}/>
         }
       }
-      view body() {
-        for line in @lines key line.row { <AnswerLine crosstab={crosstab} line={line}/> }
-        for part in BasePart.all { <BaseLine crosstab={crosstab} part={part}/> }
+      view row(index, line) {
+        match line.record.part {
+          none => <AnswerLine crosstab={crosstab} row={index}/>
+          some(part) => <BaseLine crosstab={crosstab} part={part}/>
+        }
       }
     </data_table.Table>
     <UnplacedNote crosstab={crosstab}/>
@@ -70,8 +72,8 @@ pub view TableCard(crosstab: Crosstab) {
 }
 
 fn lines_for(question: Question) -> List<Line> {
-  answers = question.answers()
-  List.filled_by(answers.size, row => Line { label: answers[row].label, row })
+  question.answers().map(answer => Line { label: answer.label })
+    + BasePart.all.map(part => Line { label: part.label, part })
 }
 
 view ColumnHeading(answer: Answer, is_tested: Bool) {
@@ -86,11 +88,12 @@ view ColumnHeading(answer: Answer, is_tested: Bool) {
   </th>
 }
 
-view AnswerLine(crosstab: Crosstab, line: Line) {
-  (question, row) = (crosstab.question, line.row)
+view AnswerLine(crosstab: Crosstab, row: Int) {
+  question = crosstab.question
+  answer = question.answers()[row]
 
-  <tr id="row-{question.answers()[row].name}">
-    <th scope="row">{line.label}</th>
+  <tr id="row-{answer.name}">
+    <th scope="row">{answer.label}</th>
     <Cell question={question} figures={crosstab.total} row={row} mark={none}/>
     for column in crosstab.columns {
       mark = crosstab.mark(column, row, survey.confidence)

@@ -92,6 +92,11 @@ test "the key explains the marks in use, and a screen reader gets them in words"
   expect not tab.has_text(css(".key"), "Letters in a cell")
 }
 
+test "a screen reader is told of a table's base rows, as well as its answers" {
+  tab = open_tab("/?section=tables")
+  expect tab.attribute(css("#table-pass table"), "aria-rowcount") == "8"
+}
+
 fn is_between(box: BoundingBox, left: F64, right: F64) -> Bool {
   left.round() <= box.x.round() and (box.x + box.width).round() <= right.round()
 }
