@@ -13,15 +13,17 @@ pub fn percent(share: F64) -> Text {
 
 pub fn fine_percent(share: F64?) -> Text {
   known = share else return "–"
-  "{(known * 100.0).to_fixed(1)}%"
+  "{points(known)}%"
 }
 
 pub fn range(found: Estimate?) -> Text {
   known = found else return "–"
-  "{(known.low * 100.0).to_fixed(1)}–{fine_percent(known.high)}"
+  "{points(known.low)}–{fine_percent(known.high)}"
 }
 
-pub fn margin(share: F64) -> Text { "±{(share * 100.0).to_fixed(1)}" }
+pub fn points(share: F64) -> Text { (share * 100.0).to_fixed(1) }
+
+pub fn margin(share: F64) -> Text { "±{points(share)}" }
 
 pub fn share_of(found: Estimate?) -> Text { found.map(it => percent(it.share)) else "–" }
 

@@ -1,9 +1,14 @@
-// The respondents as a CSV file, which has all that it takes to check the page's figures.
+// The CSV files that the page saves.
 import csv
 import ./format
+import ./rules/crosstab { Crosstab, Figures, Mark }
+import ./rules/estimate { Confidence }
 import ./rules/person { Person }
 import ./rules/questionnaire { Question }
+import ./rules/summary { Response }
+import ./rules/targets { Targets, customer_records, weighting_questions }
 
+// This has all that it takes to check the page's figures.
 pub fn respondents_csv(people: [Person]) -> Text {
   var writer = csv.Writer.for_people(',')
   writer.write_cell("Respondent")
@@ -19,6 +24,96 @@ pub fn respondents_csv(people: [Person]) -> Text {
     writer.end_row()
   }
 
-  // Without this mark, Excel garbles the pound signs and dashes.
-  "\u{feff}{writer.take_text()}"
+  for_excel(writer.take_text())
+}
+
+// Without this mark, Excel garbles the pound signs and dashes.
+fn for_excel(text: Str) -> Text { "\u{feff}{text}" }
+
+const table_headings: List<Text> = [
+  "Question", "Answer", "Columns by", "Column", "Letter", "Share", "Margin", "People", "Base",
+  "Effective", "Skipped", "Not asked", "Mark", "Cut", "Weights", "Confidence",
+]
+
+// A line for each cell of each table. `targets` is none if the weights are off.
+pub fn tables_csv(
+  crosstabs: [Crosstab],
+  targets: Targets?,
+  confidence: Confidence,
+  is_fixed: fn(Question, Response) -> Bool,
+) -> Text {
+  var writer = csv.Writer.for_people(',')
+  writer.write_row(table_headings)
+  for crosstab in crosstabs {
+    question = crosstab.question
+    settings = [crosstab.cut.describe(), describe_weights(targets), "{confidence.percent}"]
+    for row, answer in question.answers() {
+      for cell in cells_in_row(crosstab, row, confidence) {
+        place: List<Text> = [
+          question.topic,
+          answer.label,
+          crosstab.columns_by.topic,
+          cell.column,
+          cell.letter,
+        ]
+        has_fixed_share = is_fixed(question, cell.figures.response)
+        numbers = numbers_in_row(cell.figures, row, confidence, has_fixed_share)
+        writer.write_row(place + numbers + [cell.mark] + settings)
+      }
+    }
+  }
+
+  for_excel(writer.take_text())
+}
+
+data Cell { column: Text, letter: Text = "", figures: Figures, mark: Text = "" }
+
+fn cells_in_row(crosstab: Crosstab, row: Int, confidence: Confidence) -> List<Cell> {
+  [Cell { column: "Total", figures: crosstab.total }] + crosstab.columns.map(column => Cell {
+    column: column.answer.label,
+    letter: format.letter(column.answer),
+    figures: column.group,
+    mark: describe_mark(crosstab.mark(column, row, confidence)),
+  })
+}
+
+// Everything from Share to Not asked.
+fn numbers_in_row(
+  figures: Figures,
+  row: Int,
+  confidence: Confidence,
+  is_fixed: Bool,
+) -> List<Text> {
+  (response, proportion) = (figures.response, figures.rows[row])
+  found = proportion.estimate(confidence)
+  [
+    found.map(it => format.points(it.share)) else "",
+    if is_fixed { "fixed" } else { found.map(it => format.points(it.margin())) else "" },
+    "{proportion.part.count}",
+    "{response.base.count}",
+    "{response.base.effective_count()}",
+    "{response.skipped}",
+    "{response.not_asked}",
+  ]
+}
+
+fn describe_mark(mark: Mark) -> Text {
+  if not mark.above.is_empty() { return format.letters(mark.above) }
+  match mark.verdict {
+    :higher => "higher"
+    :lower => "lower"
+    :unclear => ""
+    :too_few => "not tested"
+  }
+}
+
+fn describe_weights(targets: Targets?) -> Text {
+  known = targets else return "Raw"
+  if known == customer_records { return "Customer records" }
+  parts = weighting_questions.map(question => {
+    shares = known.of_question(question).map(target => "{target.answer.label} {target.percent}%")
+    "{question.topic}: {shares.join(", ")}"
+  })
+
+  parts.join(", and ")
 }

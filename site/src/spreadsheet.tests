@@ -1,4 +1,4 @@
-import test_tabs { BrowserTab, open_tab }
+import test_tabs { BrowserTab, css, open_tab }
 import ./reading { on_card }
 
 fn download(tab: BrowserTab, button: Str) -> List<List<Text>> {
@@ -26,4 +26,79 @@ test "every card's shares and counts can be worked out again from the download" 
     expect on_card(tab, question, ".share")
       == parts.map(part => format.percent(total_weight(part) / total_weight(base)))
   }
+}
+
+fn table_lines(settings: Str) -> List<Text> {
+  tab = open_tab("/?section=tables&{settings}")
+  tab.click("Download tables")
+  text = tab.downloads()[0].text()
+  body = text.strip_suffix("\r\n") else panic("the last line is ended too")
+  body.split_text("\r\n").list().map(line => copy line)
+}
+
+test "the tables' download has a line for each cell" with test_tabs {
+  lines = table_lines("")
+  expect lines.size == 1 + 240
+  expect lines[..3] == [
+    "\u{feff}Question,Answer,Columns by,Column,Letter,Share,Margin,People,Base,Effective,Skipped,"
+      + "Not asked,Mark,Cut,Weights,Confidence",
+    "Monthly pass,Yes,Age,Total,,41.4,3.7,359,1165,744,35,0,,Everyone,Customer records,95",
+    "Monthly pass,Yes,Age,18–29,A,63.9,8.7,85,133,126,4,0,BCD,Everyone,Customer records,95",
+  ]
+  expect lines.has(
+    "Why no pass,Costs too much,Age,18–29,A,75.0,28.6,9,12,11,1,124,not tested,"
+      + "Everyone,Customer records,95"
+  )
+  expect lines.count(line => line.starts_with("Region,Capital,Age,Total,,34.0,fixed,")) == 1
+}
+
+test "columns that share people are downloaded with words for their arrows" with test_tabs {
+  lines = table_lines("columns=films")
+  expect lines.size == 1 + 322
+  expect lines.has(
+    "Monthly pass,Yes,Films,Horror,,56.7,8.3,88,175,139,3,0,higher,Everyone,Customer records,95"
+  )
+}
+
+test "an empty base is downloaded with no share and no margin" with test_tabs {
+  expect table_lines("columns=pass").has(
+    "Why no pass,Costs too much,Monthly pass,Yes,A,,,0,0,0,0,359,not tested,"
+      + "Everyone,Customer records,95"
+  )
+}
+
+test "each line has its own table's cut, and the weights and confidence in use" with test_tabs {
+  (weights, described) = each(
+    ("off", "Raw"),
+    (
+      "on",
+      "Age: 18–29 18%, 30–44 30%, 45–59 23%, 60+ 29%, and "
+        + "Region: Capital 34%, North 24%, Coast 20%, Valleys 16%, Islands 6%",
+    ),
+  )
+  tab = open_tab(
+    "/?section=tables&columns=region&cut=under_30.would_buy.capital&confidence=99"
+      + "&targets=18.30.23.29.34.24.20.16.6&weights={weights}"
+  )
+  rows = download(tab, "Download tables")[1..]
+  expect rows.size == 47 * 6
+  for row in rows {
+    cut = match row[0] {
+      "Age" => "Monthly pass: Yes"
+      "Monthly pass" => "Age: 18–29"
+      else => "Age: 18–29, and Monthly pass: Yes"
+    }
+
+    expect row[13..] == [cut, described, "99"]
+  }
+}
+
+test "the download has the page's margins, counts and marks, in order" with test_tabs {
+  tab = open_tab("/?section=tables&confidence=90&columns={each("region", "snacks")}")
+  rows = download(tab, "Download tables")[1..]
+  expect rows.map(row => row[6]) == tab.texts(css(".margin")).map(it => it.replace("±", ""))
+  expect rows.map(row => row[7]) == tab.texts(css(".count")).map(it => copy it.cut(' ').0)
+  expect rows.count(row => row[12] == "not tested") == tab.count(css(".shaded"))
+  expect rows.map(row => row[12]).filter(mark => mark != "" and mark != "not tested")
+    == tab.texts(css(".mark")).map(it => it.replace("▲", "higher").replace("▼", "lower"))
 }

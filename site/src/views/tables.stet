@@ -1,6 +1,9 @@
 // Every question as a cross-table, with columns by one that the reader picks.
+import browser
+import icons { Icon }
 import ../rules/estimate { least_effective_count }
 import ../rules/questionnaire { Question }
+import ../spreadsheet { tables_csv }
 import ../survey
 import ./table_card { TableCard }
 
@@ -16,11 +19,18 @@ pub view Tables() {
             }
           </select>
         </label>
+        <button on.click={download()}><Icon name={icons.download}/>"Download tables"</button>
       </div>
       <Key/>
     </section>
     for crosstab in survey.crosstabs { <TableCard crosstab={crosstab}/> }
   </div>
+}
+
+fn download() {
+  targets = if survey.is_weighted { some(survey.targets) } else { none }
+  text = tables_csv(survey.crosstabs, targets, survey.confidence, survey.is_fixed)
+  Files.download(File([text], "tables.csv"))
 }
 
 view Key() {
