@@ -72,6 +72,36 @@ pub view Method() {
       "sample of at least {least_effective_count} for it. The shares are still shown, with their wide "
       "margins and the exact number of people."
     </Topic>
+    <Topic
+      title="Tables"
+      invitation="See who is in Total and no other column"
+      example={Settings { section: :tables, columns_by: :app }}
+    >
+      "A table's cut is the clicked answers, less those to its own question and to the column "
+      "question. Each column has the figures that Results gives for that cut plus the column's "
+      "answer. Total is everyone in the cut, even those who didn't answer the column question. "
+      "“Download tables” saves a line for every cell."
+    </Topic>
+    <Topic
+      title="Letters in tables"
+      invitation="See which ages differ"
+      example={Settings { section: :tables }}
+    >
+      "When the column question takes one answer, a cell lists the letters of the columns that it's "
+      "clearly higher than, by the test that Results uses. Each test stands alone, with no "
+      "correction for many comparisons, and Total is never tested. A column says “Not tested” if it, "
+      "or all that it could be compared with, has an effective sample under {least_effective_count}."
+    </Topic>
+    <Topic
+      title="Arrows in tables"
+      invitation="See every question by films"
+      example={Settings { section: :tables, columns_by: :films }}
+    >
+      "When the column question takes several answers, its columns share people, so they can't be "
+      "tested against each other. A cell gets ▲ or ▼ against those in the table's cut who answered "
+      "that question without giving the column's answer. On Results, “everyone else” reaches "
+      "outside that cut, so the marks there can differ."
+    </Topic>
   </div>
 }
 

@@ -1,5 +1,5 @@
 import test_tabs { css, open_tab }
-import ../reading { headcount }
+import ../reading { across, headcount, on_table }
 
 with test_tabs
 
@@ -25,4 +25,16 @@ test "Method says who everyone else is, and who is on neither side" {
   shown = open_tab("/?section=method").screen()
   expect shown.contains("the people outside the group who answered every question in the cut")
   expect shown.contains("Anyone who skipped one, or was never asked it, is on neither side")
+}
+
+test "the examples of tables show what they promise" {
+  tab = open_tab("/?section=method&columns=region")
+  tab.click("See who is in Total and no other column")
+  expect on_table(tab, :pass, ".unplaced")[0].ends_with("846 not asked and 8 skipped.")
+  tab.back()
+  tab.click("See which ages differ")
+  expect across(tab, :would_buy, ".mark") == ["BCD", "CD", "D"]
+  tab.back()
+  tab.click("See every question by films")
+  expect across(tab, :would_buy, "td:nth-of-type(5) .mark") == ["▲"]
 }
