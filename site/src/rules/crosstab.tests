@@ -1,5 +1,4 @@
 import ./samples { alike }
-import ./summary { summarize }
 
 fn bases(found: Crosstab) -> List<Int> {
   found.columns.map(column => column.group.response.base.count)

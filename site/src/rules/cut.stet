@@ -78,6 +78,21 @@ pub proof fn without_lifts_one_condition(cut: Cut, question: Question, person: P
   }
 }
 
+// Clicking an answer to a further question keeps just those of the group who gave it.
+pub proof fn further_click_narrows(cut: Cut, click: Answer, narrower: Cut, people: [Person]) {
+  require every answer in cut.answers { answer.question != click.question }
+  require identical(narrower, cut.toggled(click))
+  claim identical(
+    people.filter(person => narrower.includes(person)),
+    people.filter(person => cut.includes(person)).filter(person => person.chose(click)),
+  )
+
+  if people.last() is some(last) {
+    prove narrower.includes(last) == (cut.includes(last) and last.chose(click))
+    further_click_narrows(cut, click, narrower, people[..people.size - 1])
+  }
+}
+
 // Nobody is counted as giving an answer to a question that they skipped or were never asked.
 pub proof fn members_answered_what_was_clicked(cut: Cut, person: Person) {
   require cut.includes(person)

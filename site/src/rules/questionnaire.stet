@@ -91,5 +91,12 @@ pub fn Question.answers(self) -> List<Answer> {
   Answer.all.filter(answer => answer.question == self)
 }
 
+pub proof fn answers_are_distinct(question: Question) {
+  spec listed = question.answers()
+  claim every later in 0..listed.size {
+    every earlier in 0..later { listed[earlier] != listed[later] }
+  }
+}
+
 // A label such as "Yes" means nothing away from its question.
 pub fn Answer.full_label(self) -> Text { "{@question.topic}: {@label}" }

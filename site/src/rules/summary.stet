@@ -38,16 +38,16 @@ spec fn adds_up(total: Tally, people: [Person]) -> Bool {
     and total.squares == people.sum(person => person.weight * person.weight)
 }
 
-spec fn answerers(people: [Person], question: Question) -> [Person] {
+pub spec fn answerers(people: [Person], question: Question) -> [Person] {
   people.filter(person => person.outcome(question) == :answered)
 }
 
-spec fn is_proportion_of(found: Proportion, people: [Person], answer: Answer) -> Bool {
+pub spec fn is_proportion_of(found: Proportion, people: [Person], answer: Answer) -> Bool {
   adds_up(found.part, people.filter(person => person.chose(answer)))
     and adds_up(found.base, answerers(people, answer.question))
 }
 
-spec fn is_response_of(found: Response, people: [Person], question: Question) -> Bool {
+pub spec fn is_response_of(found: Response, people: [Person], question: Question) -> Bool {
   adds_up(found.base, answerers(people, question))
     and found.skipped == people.count(person => person.outcome(question) == :skipped)
     and found.not_asked == people.count(person => person.outcome(question) == :not_asked)
