@@ -38,6 +38,9 @@ is only tested.
 | The exact unweighted count is always shown. | Every answer has a row, whose count is the number of people in the group who chose it. Each line of "How they differ from the rest" and "What weighting changes" is one of those rows, with that row's shares. | That the cards and both lists draw those counts, that each card gives everyone else's base, and that the group's count stays in view. |
 | No difference is marked when the effective sample is too small. | A marked answer, on a card or in "How they differ from the rest", has an effective sample of at least 30 on both sides, and so at least 30 real people. That list takes nothing from a card that shows a wider group. A comparison is refused as too small in no other case. "No clear difference" is the reason for an empty list exactly when some question was large enough to test. | That the page draws no other marks, and the reason that each card gives for having none. |
 | Marks show clear differences from everyone else. | ▲ goes only on a weighted share that's above everyone else's, and ▼ only on one below. "How they differ from the rest" is empty only if none of the group's cards has a mark. | Whether a gap is wide enough to mark, against a slow model, and how often equal groups get a mark. Which answers the two lists choose, and their order. |
+| Tables and Results never disagree. | Every other question has a table, in order, with a column for each answer to the column question. A column has exactly the counts, sums of weights and base that Results has for the table's cut plus its answer, and Total those for the cut alone. The counts of Total's base who weren't asked the column question, or skipped it, are exact. | That both sections and the download turn those into the same shares, margins and "fixed". The rest of the download. |
+| No test in a table has the same person on both sides. | ▲ and ▼ are against exactly those in the table's cut who answered the column question without that column's answer. Letters are used only if that question takes one answer, and then two columns could share someone only if their form had two answers to it. No two columns are each marked higher than the other. | That none of the 1,200 forms has two such answers. That Total gets no mark. |
+| A table marks nothing on a small sample, and says what wasn't tested. | A letter or an arrow has an effective sample of at least 30 on both sides, and points the right way. A cell has just the marks that Results' test gives. It counts as not tested exactly when its column, or all that it could be compared with, is under 30. | Which letter names which column. That the page and the download give those marks and no others, and say "not tested". |
 | Margins widen with the weights. | The effective count is Kish's, rounded down, and is never more than the real count. No answer's own effective size is more than Kish's. | The margins that are made from those sizes, against published intervals and the slow model. How often they cover the truth, in 100 invented surveys and over every result of generated ones. That uneven weights widen the margin of a given share. |
 | Raking makes age and region match the known shares. | Every age and region has the target that was given for it. Each step changes nothing but weights, and gives the same weight to any two people of the same age and region. The last step has exactly the weights that are given out. | That each step's weights are those of a textbook raking, and that it finds a match, for generated targets and the most lopsided ones. That the replay draws those steps. |
 
@@ -97,23 +100,26 @@ in site/src/survey.tests work out their own, for every card, from the ticks and 
 - If the column question takes one answer, its columns are lettered from A, and a cell lists the
   columns that it's clearly higher than, by the test that Results uses.
 - If it takes several, the columns share people and have no letters. A cell gets ▲ or ▼ against those
-  in the table's cut who answered the column question without giving that column's answer. Results
-  compares with everyone else, inside that cut or not, so with a cut its marks can differ.
+  in the table's cut who answered the column question without giving that column's answer. On
+  Results "everyone else" reaches outside that cut, so the marks there can differ.
 - No test has the same person on both sides, and no two columns are each marked higher than the other.
   Total is never tested. Each test stands alone, with no correction for many comparisons.
 - Nothing is marked unless both sides have an effective sample of at least 30 for that question. A
-  column says "Not tested" if it's under 30, or all that it could be compared with is, even if empty.
+  column that's under 30, or has nothing of 30 to be compared with, is hatched and says "Not tested".
+  That includes an empty one.
 - The download has a line for each cell, by question, then answer, then column. Share and Margin are
   points to one decimal, and are empty for an empty base. Margin may be "fixed". Mark is the letters,
   "higher", "lower" or "not tested", and is empty for Total and for no clear difference. Cut is that
   table's own. Weights is "Raw", "Customer records", or all nine custom targets.
+- On a phone a wide table scrolls in its own frame, with its answers still in view.
 
 ## The code
 
 site/src/rules has the survey and its statistics, with no vars or views. site/src/survey.stet derives
 the page's state from its address, and site/src/views draws it.
 
-The page uses Stet's look, icons, tabs and dialogs, and extra/data_table for all three tables. Stet
+The page uses Stet's look, icons, tabs and dialogs, and extra/data_table for every table. The
+cross-tables draw their own rows in it, so that each answer is a heading for a screen reader. Stet
 has no part for charts, so the bars and dots are drawn here. Two parts that might have fitted were
 left. The combobox's MultiSelect has a chip for each typed choice, and here answers are picked on
 their bars, with a chip for each question. Tooltips would hide figures that should always show.
