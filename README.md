@@ -113,6 +113,22 @@ in site/src/survey.tests work out their own, for every card, from the ticks and 
   table's own. Weights is "Raw", "Customer records", or all nine custom targets.
 - On a phone a wide table scrolls in its own frame, with its answers still in view.
 
+## The rules for the combined row
+
+- When two or more answers to a question are clicked, it gets one more row, under its last answer,
+  for the people who gave any of them. Its label is those answers in the question's order, joined by
+  "or". It looks like a total, and can't be clicked.
+- If the question takes one answer, that's the clicked rows added up, before rounding.
+- If it takes several, someone who gave more than one of the clicked answers is counted once, so the
+  row can be less than their sum, and a note under it says so. The ticket says to add the rows up,
+  but here that would give a count that isn't of people, and a share that could pass 100%.
+- It's for the same people and base as the rows above it. Its margin and marks are worked out from
+  its own share, as for any answer, and "fixed" and the dash for an empty base apply too.
+- It's on the question's card, under **Figures**, in the question's table and in **Download tables**,
+  with the same share, margin and count for the same people. Tables has no combined column.
+- "How they differ from the rest" and "What weighting changes" list single answers only.
+- A long label wraps, and doesn't make the page scroll sideways on a phone.
+
 ## The code
 
 site/src/rules has the survey and its statistics, with no vars or views. site/src/survey.stet derives
