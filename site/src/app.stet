@@ -20,7 +20,7 @@ view Page() {
         } else {
           "and the weights that correct it are turned off. "
         }
-        <strong>"Click any answer"</strong>
+        <strong>"Click any answer on Results"</strong>
         " to see what those people said to every other question."
       </p>
       <tabs.Tabs

@@ -98,3 +98,8 @@ test "every section says whether the weights are on, and never the opposite" {
   expect (shown.contains("are weighted") or shown.contains("Weighted share")) == is_on
   expect (shown.contains("are turned off") or shown.contains("Raw share")) == not is_on
 }
+
+test "the masthead says that answers are clicked on Results, in every section" {
+  tab = open_tab("/?section={each(Section.all).name}")
+  expect tab.has_text(css(".lede"), "Click any answer on Results to see what those people said")
+}
