@@ -47,11 +47,11 @@ pub fn tables_csv(
   for crosstab in crosstabs {
     question = crosstab.question
     settings = [crosstab.cut.describe(), describe_weights(targets), "{confidence.percent}"]
-    for row, answer in question.answers() {
+    for row, choice in crosstab.choices {
       for cell in cells_in_row(crosstab, row, confidence) {
         place: List<Text> = [
           question.topic,
-          answer.label,
+          choice.label(),
           crosstab.columns_by.topic,
           cell.column,
           cell.letter,

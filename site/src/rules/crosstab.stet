@@ -1,4 +1,5 @@
 // A cross-table: one question's figures, side by side for each answer to another question.
+import ./choice { Choice, choices_for }
 import ./cut { Cut, further_click_narrows }
 import ./estimate {
   Confidence, Proportion, Verdict, compare, is_large_enough, is_larger_share, points_the_right_way,
@@ -9,22 +10,27 @@ import ./summary {
   Response, Summary, answerers, is_proportion_of, is_response_of, proportion, response, summarize,
 }
 
-// What some people said to a question, with a row for each of its answers, in order.
+// What some people said to a question, with a row for each of a table's choices, in order.
 pub type Figures { pub readonly response: Response, pub readonly rows: List<Proportion> }
   claim every row in @rows { row.base == @response.base }
 
-spec fn are_figures_of(found: Figures, people: [Person], question: Question) -> Bool {
-  answers = question.answers()
+spec fn are_figures_of(
+  found: Figures,
+  people: [Person],
+  question: Question,
+  choices: [Choice],
+) -> Bool {
   is_response_of(found.response, people, question)
-    and found.rows.size == answers.size
-    and every at in 0..answers.size { is_proportion_of(found.rows[at], people, answers[at]) }
+    and found.rows.size == choices.size
+    and every at in 0..choices.size { is_proportion_of(found.rows[at], people, choices[at]) }
 }
 
-fn figures(people: [Person], question: Question) -> Figures {
-  claim are_figures_of(result, people, question)
+fn figures(people: [Person], question: Question, choices: [Choice]) -> Figures {
+  proved require every choice in choices { choice.question() == question }
+  claim are_figures_of(result, people, question, choices)
 
   found = response(people, question)
-  rows = question.answers().map(answer => proportion(people, answer, found.base))
+  rows = choices.map(choice => proportion(people, choice, found.base))
   Figures { response: found, rows }
 }
 
@@ -41,28 +47,40 @@ spec fn other_answerers(members: [Person], answer: Answer) -> [Person] {
   members.filter(it => it.outcome(answer.question) == :answered and not it.chose(answer))
 }
 
-spec fn is_column_of(column: Column, members: [Person], question: Question) -> Bool {
-  are_figures_of(column.group, choosers(members, column.answer), question)
+spec fn is_column_of(
+  column: Column,
+  members: [Person],
+  question: Question,
+  choices: [Choice],
+) -> Bool {
+  are_figures_of(column.group, choosers(members, column.answer), question, choices)
     and (column.rest is none) == (column.answer.question.kind == :one_answer)
     and if column.rest is some(rest) {
-      are_figures_of(rest, other_answerers(members, column.answer), question)
+      are_figures_of(rest, other_answerers(members, column.answer), question, choices)
     }
 }
 
-fn column_for(members: [Person], answer: Answer, question: Question) -> Column {
-  claim result.answer == answer and is_column_of(result, members, question)
+fn column_for(members: [Person], answer: Answer, question: Question, choices: [Choice]) -> Column {
+  proved require every choice in choices { choice.question() == question }
+  claim result.answer == answer and is_column_of(result, members, question, choices)
 
-  group = figures(members.filter(person => person.chose(answer)), question)
+  group = figures(members.filter(person => person.chose(answer)), question, choices)
   if answer.question.kind == :one_answer { return Column { answer, group, rest: none } }
   rest = members.filter(it => it.outcome(answer.question) == :answered and not it.chose(answer))
-  Column { answer, group, rest: figures(rest, question) }
+  Column { answer, group, rest: figures(rest, question, choices) }
 }
 
-fn columns_for(members: [Person], question: Question, columns_by: Question) -> List<Column> {
+fn columns_for(
+  members: [Person],
+  question: Question,
+  choices: [Choice],
+  columns_by: Question,
+) -> List<Column> {
+  proved require every choice in choices { choice.question() == question }
   claim result.map(column => column.answer) == columns_by.answers()
-  claim every column in result { is_column_of(column, members, question) }
+  claim every column in result { is_column_of(column, members, question, choices) }
 
-  columns_by.answers().map(answer => column_for(members, answer, question))
+  columns_by.answers().map(answer => column_for(members, answer, question, choices))
 }
 
 // The people in Total's base who are in no other column, for not answering the column question.
@@ -87,6 +105,7 @@ pub type Crosstab {
   pub readonly key question: Question,
   pub readonly columns_by: Question,
   pub readonly cut: Cut,
+  pub readonly choices: List<Choice>,
   pub readonly total: Figures,
   pub readonly columns: List<Column>,
   pub readonly unplaced: Unplaced,
@@ -101,9 +120,10 @@ fn crosstab(people: [Person], clicked: Cut, question: Question, columns_by: Ques
   spec shown = clicked.without(columns_by).without(question)
   spec inside = people.filter(person => shown.includes(person))
   claim result.question == question and result.columns_by == columns_by and result.cut == shown
-  claim are_figures_of(result.total, inside, question)
+  claim result.choices == choices_for(question)
+  claim are_figures_of(result.total, inside, question, result.choices)
   claim result.columns.map(column => column.answer) == columns_by.answers()
-  claim every column in result.columns { is_column_of(column, inside, question) }
+  claim every column in result.columns { is_column_of(column, inside, question, result.choices) }
   claim counts_unplaced(result.unplaced, answerers(inside, question), columns_by)
 
   // The page compares the two cuts to tell whether a table has to say who it shows.
@@ -113,14 +133,16 @@ fn crosstab(people: [Person], clicked: Cut, question: Question, columns_by: Ques
 
   cut = clicked.without(columns_by).without(question)
   members = people.filter(person => cut.includes(person))
+  choices = choices_for(question)
   prove identical(members[..], inside)
   proof answers_are_distinct(columns_by)
   Crosstab {
     question,
     columns_by,
     cut,
-    total: figures(members, question),
-    columns: columns_for(members, question, columns_by),
+    choices,
+    total: figures(members, question, choices),
+    columns: columns_for(members, question, choices, columns_by),
     unplaced: unplaced(members, question, columns_by),
   }
 }
@@ -191,7 +213,7 @@ proof fn one_more_click_agrees(
 ) {
   spec inside = choosers(people.filter(person => cut.includes(person)), column.answer)
 
-  require are_figures_of(column.group, inside, question)
+  require are_figures_of(column.group, inside, question, choices_for(question))
   require column.answer.question != question
   require every it in cut.answers {
     it.question != question and it.question != column.answer.question
@@ -207,10 +229,10 @@ proof fn one_more_click_agrees(
 }
 
 proof fn same_people_agree(found: Figures, card: Summary, people: [Person]) {
-  require are_figures_of(found, people, card.question)
+  require are_figures_of(found, people, card.question, choices_for(card.question))
   require is_response_of(card.group, people, card.question)
-  require card.rows.map(row => row.answer) == card.question.answers()
-  require every row in card.rows { is_proportion_of(row.group, people, row.answer) }
+  require card.rows.map(row => row.choice) == choices_for(card.question)
+  require every row in card.rows { is_proportion_of(row.group, people, row.choice) }
   claim agrees_with(found, card)
 }
 

@@ -1,12 +1,13 @@
 // The few figures that are most worth a look, with at most one from each question.
 import ./cut { Cut, Headcount }
 import ./estimate { is_large_enough, points_the_right_way }
+import ./questionnaire { Answer }
 import ./summary { Row, Summary }
 import ./tally { Tally }
 import ./targets { weighting_questions }
 
 // A row from one of the cards, with its share and the other share that it stands out from.
-pub data Finding { row: Row, share: F64, against: F64 }
+pub data Finding { answer: Answer, row: Row, share: F64, against: F64 }
 
 fn Finding.gap(self) -> F64 { (@share - @against).abs() }
 
@@ -97,19 +98,20 @@ pub fn shifts(summaries: [Summary]) -> List<Finding> {
   claim if result.is_empty() {
     every summary in summaries {
       every row in summary.rows {
-        row.answer.question is :age | :region or row.group.base.count == 0
+        row.choice.question() is :age | :region or row.group.base.count == 0
       }
     }
   }
 
   widest(summaries, row => {
-    if weighting_questions.has(row.answer.question) { return none }
+    if weighting_questions.has(row.choice.question()) { return none }
     finding(row, try row.group.unweighted_share())
   })
 }
 
 fn finding(row: Row, against: F64) -> Finding? {
-  Finding { row, share: try row.group.share(), against }
+  :single(answer) = row.choice
+  Finding { answer, row, share: try row.group.share(), against }
 }
 
 fn widest(summaries: [Summary], find: fn(Row) -> Finding?) -> List<Finding> {

@@ -1,5 +1,5 @@
 import ./person { Person }
-import ./questionnaire { Answer, Question }
+import ./questionnaire { Question }
 import ./samples { alike }
 import ./summary { summarize }
 
@@ -8,7 +8,7 @@ fn summarize_all(people: [Person], cut: Cut) -> List<Summary> {
 }
 
 fn figures(findings: [Finding]) -> List<(Answer, F64, F64)> {
-  findings.map(found => (found.row.answer, found.share, found.against))
+  findings.map(found => (found.answer, found.share, found.against))
 }
 
 fn differences_for(answers: List<Answer>, people: [Person]) -> List<(Answer, F64, F64)> {

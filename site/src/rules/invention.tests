@@ -27,7 +27,7 @@ fn true_share(answer: Answer, cut: Cut) -> F64 {
 
 fn margin_covers(truth: F64, people: [Person], answer: Answer, cut: Cut) -> Bool {
   rows = summarize(people, cut, answer.question, :usual).rows
-  row = rows.first_where(it => it.answer == answer) else panic("every answer has a row")
+  row = rows.first_where(it => it.choice == :single(answer)) else panic("every answer has a row")
   row.group.estimate(:usual) is some(found) and found.low <= truth <= found.high
 }
 

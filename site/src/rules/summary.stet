@@ -1,12 +1,13 @@
 // The figures for one question, for the people in a cut and for everyone else.
+import ./choice { Choice, choices_for }
 import ./cut { Cut, Headcount, sides_ignore_blanks }
 import ./estimate { Confidence, Proportion, Verdict, compare, points_the_right_way }
 import ./person { Person }
-import ./questionnaire { Answer, Question }
+import ./questionnaire { Question }
 import ./tally { Tally, tally }
 
 pub type Row {
-  pub readonly answer: Answer,
+  pub readonly choice: Choice,
   pub readonly group: Proportion,
   pub readonly others: Proportion,
   pub readonly verdict: Verdict,
@@ -42,9 +43,9 @@ pub spec fn answerers(people: [Person], question: Question) -> [Person] {
   people.filter(person => person.outcome(question) == :answered)
 }
 
-pub spec fn is_proportion_of(found: Proportion, people: [Person], answer: Answer) -> Bool {
-  adds_up(found.part, people.filter(person => person.chose(answer)))
-    and adds_up(found.base, answerers(people, answer.question))
+pub spec fn is_proportion_of(found: Proportion, people: [Person], choice: Choice) -> Bool {
+  adds_up(found.part, people.filter(person => choice.is_made_by(person)))
+    and adds_up(found.base, answerers(people, choice.question()))
 }
 
 pub spec fn is_response_of(found: Response, people: [Person], question: Question) -> Bool {
@@ -66,9 +67,9 @@ pub fn response(people: [Person], question: Question) -> Response {
 }
 
 // The base is people and not ticks, even if a question takes several answers.
-pub fn proportion(people: [Person], answer: Answer, base: Tally) -> Proportion {
-  proved require adds_up(base, answerers(people, answer.question))
-  claim is_proportion_of(result, people, answer)
+pub fn proportion(people: [Person], choice: Choice, base: Tally) -> Proportion {
+  proved require adds_up(base, answerers(people, choice.question()))
+  claim is_proportion_of(result, people, choice)
   claim result.base == base
 
   // No answer can come out at more than 100%.
@@ -76,10 +77,10 @@ pub fn proportion(people: [Person], answer: Answer, base: Tally) -> Proportion {
 
   // That's because whoever chose it is in the base.
   prove every person in people {
-    if person.chose(answer) { person.outcome(answer.question) == :answered }
+    if choice.is_made_by(person) { person.outcome(choice.question()) == :answered }
   }
 
-  Proportion { part: tally(people, person => person.chose(answer)), base }
+  Proportion { part: tally(people, person => choice.is_made_by(person)), base }
 }
 
 // A question isn't cut by its own answers, since that would only show 100% for the one clicked.
@@ -96,10 +97,10 @@ pub fn summarize(
   claim result.question == question and result.cut == shown
   claim is_response_of(result.group, inside, question)
   claim is_response_of(result.others, outside, question)
-  claim result.rows.map(row => row.answer) == question.answers()
+  claim result.rows.map(row => row.choice) == choices_for(question)
   claim every row in result.rows {
-    is_proportion_of(row.group, inside, row.answer)
-      and is_proportion_of(row.others, outside, row.answer)
+    is_proportion_of(row.group, inside, row.choice)
+      and is_proportion_of(row.others, outside, row.choice)
   }
 
   claim every row in result.rows { row.verdict == compare(row.group, row.others, confidence) }
@@ -119,10 +120,10 @@ pub fn summarize(
   prove identical(split.others[..], outside)
   group = response(split.group, question)
   others = response(split.others, question)
-  rows = question.answers().map(answer => {
-    ours = proportion(split.group, answer, group.base)
-    theirs = proportion(split.others, answer, others.base)
-    Row { answer, group: ours, others: theirs, verdict: compare(ours, theirs, confidence) }
+  rows = choices_for(question).map(choice => {
+    ours = proportion(split.group, choice, group.base)
+    theirs = proportion(split.others, choice, others.base)
+    Row { choice, group: ours, others: theirs, verdict: compare(ours, theirs, confidence) }
   })
 
   Summary { question, cut, headcount: split.headcount(), group, others, rows }
@@ -147,7 +148,7 @@ pub proof fn blanks_count_for_nothing(
   sides_ignore_blanks(clicked.without(question), people)
   prove whole.rows.size == trimmed.rows.size
   prove every at in 0..whole.rows.size { whole.rows[at] == trimmed.rows[at] } by {
-    prove whole.rows[at].answer == trimmed.rows[at].answer
+    prove whole.rows[at].choice == trimmed.rows[at].choice
     prove identical(whole.rows[at].group, trimmed.rows[at].group)
     prove identical(whole.rows[at].others, trimmed.rows[at].others)
   }

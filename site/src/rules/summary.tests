@@ -1,3 +1,4 @@
+import ./questionnaire { Answer }
 import ./samples { alike }
 
 fn shares(summary: Summary) -> List<F64?> {

@@ -6,34 +6,40 @@ import ../survey
 
 // A share that `is_fixed` was set by the weighting and not estimated, so it has no margin.
 pub view AnswerRow(row: Row, is_fixed: Bool) {
+  match row.choice {
+    :single(answer) => <button
+      class="plain answer"
+      id="answer-{answer.name}"
+      aria-pressed={survey.cut.answers.has(answer)}
+      on.click={survey.toggle(answer)}
+    >
+      <Reading row={row} is_fixed={is_fixed}/>
+    </button>
+  }
+}
+
+view Reading(row: Row, is_fixed: Bool) {
   found = row.group.estimate(survey.confidence)
   others = row.others.estimate(survey.confidence)
 
-  <button
-    class="plain answer"
-    id="answer-{row.answer.name}"
-    aria-pressed={survey.cut.answers.has(row.answer)}
-    on.click={survey.toggle(row.answer)}
-  >
-    <span class="label">{row.answer.label}</span>
-    <span class="mark verdict-{row.verdict.name}">
-      if row.verdict.is_marked and others is some(theirs) {
-        <span role="img" aria-label={row.verdict.label}>{format.arrow(row.verdict)}</span>
-        " vs {format.percent(theirs.share)}"
-      }
-    </span>
-    <span class="share">{format.share_of(found)}</span>
-    <span class="margin">{format.margin_of(found, is_fixed)}</span>
-    <span class="count">{row.group.part.count.with_commas()}</span>
-    <span class="sr-only">
-      if row.group.part.count == 1 { " person" } else { " people" }
-    </span>
-    <span class="track">
-      if found is some(ours) {
-        <Bar found={ours} others={others} has_whisker={not is_fixed}/>
-      }
-    </span>
-  </button>
+  <span class="label">{row.choice.label()}</span>
+  <span class="mark verdict-{row.verdict.name}">
+    if row.verdict.is_marked and others is some(theirs) {
+      <span role="img" aria-label={row.verdict.label}>{format.arrow(row.verdict)}</span>
+      " vs {format.percent(theirs.share)}"
+    }
+  </span>
+  <span class="share">{format.share_of(found)}</span>
+  <span class="margin">{format.margin_of(found, is_fixed)}</span>
+  <span class="count">{row.group.part.count.with_commas()}</span>
+  <span class="sr-only">
+    if row.group.part.count == 1 { " person" } else { " people" }
+  </span>
+  <span class="track">
+    if found is some(ours) {
+      <Bar found={ours} others={others} has_whisker={not is_fixed}/>
+    }
+  </span>
 }
 
 view Bar(found: Estimate, others: Estimate?, has_whisker: Bool) {

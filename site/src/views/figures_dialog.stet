@@ -22,7 +22,7 @@ Line is fields.Fields
 
 fn line(row: Row, is_fixed: Bool, confidence: Confidence) -> Line {
   Line {
-    answer: row.answer.label,
+    answer: row.choice.label(),
     people: row.group.part.count,
     raw: format.fine_percent(row.group.unweighted_share()),
     share: format.fine_percent(row.group.share()),

@@ -16,7 +16,7 @@ view Shifts() {
   <h2>"What weighting changes"</h2>
   if survey.is_weighted {
     shifts = findings.shifts(survey.summaries)
-    for index, found in shifts if index < most_shown key found.row.answer {
+    for index, found in shifts if index < most_shown key found.answer {
       <Line found={found} counts={format.people(found.row.group.part.count)}>
         <span class="muted">"{format.percent(found.against)} → "</span>
         <strong>{format.percent(found.share)}</strong>
@@ -36,7 +36,7 @@ view Differences() {
     <div class="note sides">{sides}</div>
   }
   if differences.is_empty() { <p>{why_nothing_differs()}</p> }
-  for index, found in differences if index < most_shown key found.row.answer {
+  for index, found in differences if index < most_shown key found.answer {
     (ours, theirs) = (found.row.group.part.count, found.row.others.part.count)
     <Line found={found} counts="{format.people(ours)} vs {theirs.with_commas()}">
       <strong class="verdict-{found.row.verdict.name}">
@@ -65,10 +65,10 @@ fn why_nothing_differs() -> Text {
 
 // A line has to be given `counts`, the exact numbers of people behind its shares.
 view Line(found: Finding, counts: Str, children: view()) {
-  <button class="plain finding" on.click={Window.focus("answer-{found.row.answer.name}")}>
+  <button class="plain finding" on.click={Window.focus("answer-{found.answer.name}")}>
     <span>
-      <span class="note">{found.row.answer.question.topic}</span>
-      <span class="label">{found.row.answer.label}</span>
+      <span class="note">{found.answer.question.topic}</span>
+      <span class="label">{found.answer.label}</span>
     </span>
     <span class="numbers">
       <span class="figures">children()</span>

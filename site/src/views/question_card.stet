@@ -31,7 +31,7 @@ pub view QuestionCard(summary: Summary) {
       <span>"People"</span>
     </div>
     <div class="answers" class.shaky={not is_large_enough(summary.group.base)}>
-      for row in summary.rows key row.answer { <AnswerRow row={row} is_fixed={is_fixed}/> }
+      for index, row in summary.rows key index { <AnswerRow row={row} is_fixed={is_fixed}/> }
     </div>
     <Caveats summary={summary}/>
     <Base response={summary.group}/>

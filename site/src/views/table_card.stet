@@ -2,6 +2,7 @@
 import fields
 import extra/data_table
 import ../format
+import ../rules/choice { Choice }
 import ../rules/crosstab { Crosstab, Figures, Mark }
 import ../rules/questionnaire { Answer, Question }
 import ../rules/summary { Response }
@@ -29,7 +30,7 @@ fn BasePart.count(self, response: Response) -> Int {
 }
 
 pub view TableCard(crosstab: Crosstab) {
-  live lines = lines_for(crosstab.question)
+  live lines = lines_for(crosstab.choices)
   live columns = [
     data_table.column("label", "Answer", sortable: false),
     data_table.column("total", "Total", has_data: false),
@@ -71,8 +72,8 @@ pub view TableCard(crosstab: Crosstab) {
   </section>
 }
 
-fn lines_for(question: Question) -> List<Line> {
-  question.answers().map(answer => Line { label: answer.label })
+fn lines_for(choices: [Choice]) -> List<Line> {
+  choices.map(choice => Line { label: choice.label() })
     + BasePart.all.map(part => Line { label: part.label, part })
 }
 
@@ -90,10 +91,11 @@ view ColumnHeading(answer: Answer, is_tested: Bool) {
 
 view AnswerLine(crosstab: Crosstab, row: Int) {
   question = crosstab.question
-  answer = question.answers()[row]
+  choice = crosstab.choices[row]
+  :single(answer) = choice
 
   <tr id="row-{answer.name}">
-    <th scope="row">{answer.label}</th>
+    <th scope="row">{choice.label()}</th>
     <Cell question={question} figures={crosstab.total} row={row} mark={none}/>
     for column in crosstab.columns {
       mark = crosstab.mark(column, row, survey.confidence)
