@@ -31,3 +31,10 @@ pub fn across(tab: BrowserTab, answer: Answer, part: Str) -> List<Text> {
 pub fn in_cell(tab: BrowserTab, answer: Answer, column: Int) -> List<Text> {
   [".share", ".margin", ".count"].map(part => across(tab, answer, part)[column])
 }
+
+// The label, share, margin, count and mark of a card's combined row.
+pub fn on_combined_row(tab: BrowserTab, question: Question) -> List<Text> {
+  ["label", "share", "margin", "count", "mark"].flat_map(
+    part => on_card(tab, question, ".combined .{part}")
+  )
+}

@@ -102,3 +102,15 @@ test "the download has the page's margins, counts and marks, in order" with test
   expect rows.map(row => row[12]).filter(mark => mark != "" and mark != "not tested")
     == tab.texts(css(".mark")).map(it => it.replace("▲", "higher").replace("▼", "lower"))
 }
+
+test "a combined row is downloaded after its question's answers, and changes no other line"
+    with test_tabs {
+  lines = table_lines("cut=would_buy.might_buy")[1..]
+  expect lines.size == 245
+  expect lines[15..17] == [
+    "Monthly pass,Yes or Maybe,Age,Total,,66.4,3.5,620,1165,744,35,0,,Everyone,Customer records,95",
+    "Monthly pass,Yes or Maybe,Age,18–29,A,89.5,6.8,120,133,126,4,0,BCD,"
+      + "Everyone,Customer records,95",
+  ]
+  expect lines[..15] == table_lines("")[1..16]
+}

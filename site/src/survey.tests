@@ -77,6 +77,20 @@ fn ticking(forms: [Person], answer: Answer) -> List<Person> {
   forms.filter(form => form.ticks.has(answer))
 }
 
+fn ticking_any(forms: [Person], answers: [Answer]) -> List<Person> {
+  forms.filter(form => form.ticks.any(tick => answers.has(tick)))
+}
+
+// The answers that each of a card's rows counts.
+fn rows_on(question: Question, clicked: [Answer]) -> List<List<Answer>> {
+  var rows = List<List<Answer>>()
+  for answer in Answer.all.filter(it => it.question == question) { rows.push([answer]) }
+
+  own = clicked.filter(answer => answer.question == question)
+  if own.size >= 2 { rows.push(own) }
+  rows
+}
+
 fn answering(forms: [Person], question: Question) -> List<Person> {
   forms.filter(form => form.ticks.any(tick => tick.question == question))
 }
@@ -88,8 +102,8 @@ fn everyone_else(forms: [Person], answers: [Answer]) -> List<Person> {
   others
 }
 
-fn share_of(base: [Person], answer: Answer) -> F64 {
-  F64(ticking(base, answer).sum(form => form.weight)) / F64(base.sum(form => form.weight))
+fn share_of(base: [Person], answers: [Answer]) -> F64 {
+  F64(ticking_any(base, answers).sum(form => form.weight)) / F64(base.sum(form => form.weight))
 }
 
 fn effective(base: [Person]) -> Int {
@@ -138,11 +152,12 @@ test "every card shows its cut's counts and bases, and shares from the whole sam
       inside = forms.filter(form => is_picked(form, rest))
       ours = answering(inside, question)
       theirs = answering(everyone_else(forms, rest), question)
-      listed = Answer.all.filter(answer => answer.question == question)
+      listed = rows_on(question, answers)
       expect on_card(tab, question, ".base li") == base_lines(inside, question)
       expect on_card(tab, question, ".compared") == others_lines(theirs)
       expect on_card(tab, question, ".warning") == warnings(ours, theirs)
-      expect on_card(tab, question, ".count") == listed.map(it => "{ticking(ours, it).size}")
+      expect on_card(tab, question, ".count")
+        == listed.map(it => ticking_any(ours, it).size.with_commas())
       expect on_card(tab, question, ".share")
         == listed.map(it => format.percent(share_of(ours, it)))
       for index, mark in on_card(tab, question, ".mark") {

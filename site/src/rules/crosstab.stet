@@ -120,7 +120,7 @@ fn crosstab(people: [Person], clicked: Cut, question: Question, columns_by: Ques
   spec shown = clicked.without(columns_by).without(question)
   spec inside = people.filter(person => shown.includes(person))
   claim result.question == question and result.columns_by == columns_by and result.cut == shown
-  claim result.choices == choices_for(question)
+  claim result.choices == choices_for(question, clicked)
   claim are_figures_of(result.total, inside, question, result.choices)
   claim result.columns.map(column => column.answer) == columns_by.answers()
   claim every column in result.columns { is_column_of(column, inside, question, result.choices) }
@@ -133,7 +133,7 @@ fn crosstab(people: [Person], clicked: Cut, question: Question, columns_by: Ques
 
   cut = clicked.without(columns_by).without(question)
   members = people.filter(person => cut.includes(person))
-  choices = choices_for(question)
+  choices = choices_for(question, clicked)
   prove identical(members[..], inside)
   proof answers_are_distinct(columns_by)
   Crosstab {
@@ -162,7 +162,8 @@ spec fn agrees_with(found: Figures, card: Summary) -> Bool {
   found.response == card.group and found.rows == card.rows.map(row => row.group)
 }
 
-// Total has what Results shows for the table's cut alone.
+// Total has what Results shows for the table's cut alone. The clicks on the table's own question
+// cut neither of them, and give both their combined row.
 pub proof fn total_agrees_with_results(
   people: [Person],
   clicked: Cut,
@@ -171,7 +172,10 @@ pub proof fn total_agrees_with_results(
   confidence: Confidence,
 ) {
   spec found = crosstab(people, clicked, question, columns_by)
-  claim agrees_with(found.total, summarize(people, found.cut, question, confidence))
+  claim agrees_with(
+    found.total,
+    summarize(people, clicked.without(columns_by), question, confidence),
+  )
 }
 
 // A column has what Results shows once its answer is clicked, on top of the table's cut.
@@ -189,14 +193,14 @@ pub proof fn column_agrees_with_results(
 
   claim agrees_with(
     column.group,
-    summarize(people, found.cut.toggled(column.answer), question, confidence),
+    summarize(people, clicked.without(columns_by).toggled(column.answer), question, confidence),
   )
 
   prove column.answer.question == columns_by
   one_more_click_agrees(
     people,
-    found.cut,
-    found.cut.toggled(column.answer),
+    clicked.without(columns_by),
+    clicked.without(columns_by).toggled(column.answer),
     question,
     confidence,
     column,
@@ -211,27 +215,30 @@ proof fn one_more_click_agrees(
   confidence: Confidence,
   column: Column,
 ) {
-  spec inside = choosers(people.filter(person => cut.includes(person)), column.answer)
+  spec shown = cut.without(question)
+  spec inside = choosers(people.filter(person => shown.includes(person)), column.answer)
+  spec choices = choices_for(question, cut)
 
-  require are_figures_of(column.group, inside, question, choices_for(question))
+  require are_figures_of(column.group, inside, question, choices)
   require column.answer.question != question
-  require every it in cut.answers {
-    it.question != question and it.question != column.answer.question
-  }
-
+  require every it in cut.answers { it.question != column.answer.question }
   require identical(narrower, cut.toggled(column.answer))
 
   claim agrees_with(column.group, summarize(people, narrower, question, confidence))
 
-  prove identical(narrower.without(question), narrower)
-  further_click_narrows(cut, column.answer, narrower, people)
-  same_people_agree(column.group, summarize(people, narrower, question, confidence), inside)
+  further_click_narrows(shown, column.answer, narrower.without(question), people)
+  same_people_agree(
+    column.group,
+    summarize(people, narrower, question, confidence),
+    inside,
+    choices,
+  )
 }
 
-proof fn same_people_agree(found: Figures, card: Summary, people: [Person]) {
-  require are_figures_of(found, people, card.question, choices_for(card.question))
+proof fn same_people_agree(found: Figures, card: Summary, people: [Person], choices: [Choice]) {
+  require are_figures_of(found, people, card.question, choices)
   require is_response_of(card.group, people, card.question)
-  require card.rows.map(row => row.choice) == choices_for(card.question)
+  require card.rows.map(row => row.choice) == choices
   require every row in card.rows { is_proportion_of(row.group, people, row.choice) }
   claim agrees_with(found, card)
 }

@@ -40,15 +40,20 @@ fn on_results(people: [Person], cut: Cut, question: Question) -> (Response, List
 test "every column has the figures that Results gives for its people" (
   forms: List<(List<Answer>, u16)>,
   click: Answer?,
+  combining: Question?,
   columns_by: Question,
 ) {
   people = forms.flat_map(((ticks, weight)) => alike(1, ticks, weight: Int(weight) + 1))
-  clicked = Cut { answers: Answer.all.filter(answer => answer == click) }
+  clicked = Cut {
+    answers: Answer.all.filter(answer => answer == click or answer.question == combining),
+  }
+
+  on_card = clicked.without(columns_by)
   for found in tabulate(people, clicked, columns_by) {
-    expect (found.total.response, found.total.rows) == on_results(people, found.cut, found.question)
+    expect (found.total.response, found.total.rows) == on_results(people, on_card, found.question)
     for column in found.columns {
       expect (column.group.response, column.group.rows)
-        == on_results(people, found.cut.toggled(column.answer), found.question)
+        == on_results(people, on_card.toggled(column.answer), found.question)
     }
   }
 }

@@ -127,9 +127,14 @@ pub fn Cut.questions(self) -> List<Question> {
   Question.all.filter(question => @answers.any(answer => answer.question == question))
 }
 
+// The clicked answers to a question, in that question's order.
+pub fn Cut.answers_to(self, question: Question) -> List<Answer> {
+  question.answers().filter(answer => @answers.has(answer))
+}
+
 // One question's part of the cut, such as "Age: 18–29 or 30–44".
 pub fn Cut.describe_part(self, question: Question) -> Text {
-  picked = question.answers().filter(answer => @answers.has(answer))
+  picked = @answers_to(question)
   "{question.topic}: {picked.map(answer => answer.label).join(" or ")}"
 }
 

@@ -32,10 +32,11 @@ pub fn differences(summaries: [Summary], cut: Cut) -> List<Finding> {
       and identical(some(found.against), found.row.others.share())
   }
 
-  // The page says that there's no clear difference only if none of those cards has a mark.
+  // The page says that there's no clear difference only if no answer on those cards has a mark.
   claim if result.is_empty() {
     every summary in summaries {
-      summary.cut != cut or every row in summary.rows { not row.verdict.is_marked }
+      summary.cut != cut
+        or every row in summary.rows { row.choice is not :single(_) or not row.verdict.is_marked }
     }
   }
 
@@ -98,7 +99,9 @@ pub fn shifts(summaries: [Summary]) -> List<Finding> {
   claim if result.is_empty() {
     every summary in summaries {
       every row in summary.rows {
-        row.choice.question() is :age | :region or row.group.base.count == 0
+        row.choice is not :single(_)
+          or row.choice.question() is :age | :region
+          or row.group.base.count == 0
       }
     }
   }
@@ -109,8 +112,9 @@ pub fn shifts(summaries: [Summary]) -> List<Finding> {
   })
 }
 
+// Both lists are of single answers, so a combined row is never a finding.
 fn finding(row: Row, against: F64) -> Finding? {
-  :single(answer) = row.choice
+  :single(answer) = row.choice else return none
   Finding { answer, row, share: try row.group.share(), against }
 }
 

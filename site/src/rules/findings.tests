@@ -44,3 +44,12 @@ test "a shift sets the weighted share against the raw one, and leaves out age an
     alike(1, [:under_30, :north, :good], weight: 90_000) + alike(3, [:from_60, :coast, :poor])
   expect figures(shifts(summarize_all(people, Cut {}))) == [(:good, 0.75, 0.25)]
 }
+
+test "a combined row isn't listed, though weighting moves it further than any answer" {
+  people = alike(1, [:excellent], weight: 30_000)
+    + alike(1, [:good], weight: 30_000)
+    + alike(1, [:fair])
+    + alike(1, [:poor])
+  cut = Cut { answers: [:excellent, :good] }
+  expect shifts([summarize(people, cut, :rating, :usual)]).map(found => found.gap()) == [0.125]
+}

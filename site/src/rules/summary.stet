@@ -97,7 +97,7 @@ pub fn summarize(
   claim result.question == question and result.cut == shown
   claim is_response_of(result.group, inside, question)
   claim is_response_of(result.others, outside, question)
-  claim result.rows.map(row => row.choice) == choices_for(question)
+  claim result.rows.map(row => row.choice) == choices_for(question, clicked)
   claim every row in result.rows {
     is_proportion_of(row.group, inside, row.choice)
       and is_proportion_of(row.others, outside, row.choice)
@@ -120,7 +120,7 @@ pub fn summarize(
   prove identical(split.others[..], outside)
   group = response(split.group, question)
   others = response(split.others, question)
-  rows = choices_for(question).map(choice => {
+  rows = choices_for(question, clicked).map(choice => {
     ours = proportion(split.group, choice, group.base)
     theirs = proportion(split.others, choice, others.base)
     Row { choice, group: ours, others: theirs, verdict: compare(ours, theirs, confidence) }

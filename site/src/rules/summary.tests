@@ -79,3 +79,32 @@ test "people who didn't answer a question in a card's cut change none of its fig
   expect alone.rows.map(row => row.verdict) == [:unclear, :higher, :unclear, :lower]
   expect (joined.group, joined.others, joined.rows) == (alone.group, alone.others, alone.rows)
 }
+
+fn last_row(people: [Person], question: Question, answers: List<Answer>) -> Row {
+  summarize(people, Cut { answers }, question, :usual).rows.last() else panic("there are rows")
+}
+
+test "a combined row has the base of the rows above it, and leaves out a stray tick as they do" {
+  people = alike(1, [:by_app, :very_easy], weight: 40_000)
+    + alike(2, [:by_app, :fairly_easy])
+    + alike(2, [:by_app, :very_hard])
+    + alike(8, [:by_app])
+    + alike(16, [:by_phone, :very_easy])
+  found = last_row(people, :app, [:very_easy, :fairly_easy]).group
+  expect (found.part.count, found.base.count, found.share()) == (3, 5, 0.75)
+}
+
+test "someone who gave two of the clicked answers is in the combined row once" {
+  people = alike(2, [:action, :comedy]) + alike(1, [:action]) + alike(1, [:drama])
+  found = last_row(people, :films, [:action, :comedy]).group
+  expect (found.part.count, found.share()) == (3, 0.75)
+}
+
+test "a combined row has its own test, whatever the marks above it" {
+  people = alike(80, [:north, :good])
+    + alike(20, [:north, :poor])
+    + alike(80, [:coast, :excellent])
+    + alike(20, [:coast, :poor])
+  summary = summarize(people, Cut { answers: [:north, :excellent, :good] }, :rating, :usual)
+  expect summary.rows.map(row => row.verdict) == [:lower, :higher, :unclear, :unclear, :unclear]
+}

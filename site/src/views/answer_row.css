@@ -44,7 +44,7 @@
 
 .track .others { translate: -50% }
 
-.answer:hover { background: var(--muted) }
+button.answer:hover { background: var(--muted) }
 
 .answer[aria-pressed="true"] {
   background: var(--picked-soft);
@@ -52,6 +52,10 @@
 }
 
 .answer[aria-pressed="true"] .bar { background: var(--picked) }
+
+/* It's ruled off like a total. */
+.combined { margin-top: 0.3rem; border-top: 2px solid var(--foreground); border-radius: 0 }
+.combined .label { font-weight: 700 }
 
 .legend {
   display: flex;

@@ -1,4 +1,5 @@
-// One answer: its share as a bar, its margin as a whisker, and the exact number of people.
+// One answer, or the clicked ones combined: its share as a bar, its margin as a whisker, and
+// the exact number of people.
 import ../format
 import ../rules/estimate { Estimate }
 import ../rules/summary { Row }
@@ -15,6 +16,9 @@ pub view AnswerRow(row: Row, is_fixed: Bool) {
     >
       <Reading row={row} is_fixed={is_fixed}/>
     </button>
+    :combined(question, _) => <div class="answer combined" id="answer-{question.name}-combined">
+      <Reading row={row} is_fixed={is_fixed}/>
+    </div>
   }
 }
 

@@ -16,6 +16,7 @@ data Line {
   other_people: Int,
   others: Text,
   verdict: Text,
+  is_combined: Bool,
 }
 
 Line is fields.Fields
@@ -30,6 +31,7 @@ fn line(row: Row, is_fixed: Bool, confidence: Confidence) -> Line {
     other_people: row.others.part.count,
     others: format.fine_percent(row.others.share()),
     verdict: "{format.arrow(row.verdict)} {row.verdict.label}".trim(),
+    is_combined: row.choice is :combined(_, _),
   }
 }
 
@@ -59,7 +61,16 @@ pub view FiguresDialog(summary: Summary, is_fixed: Bool, on.close) {
         <button on.click={on.close()}>"Close"</button>
       </div>
       if @sides is some(sides) { <p class="note sides">{sides}</p> }
-      <data_table.Table table={@table} label={summary.question.topic}/>
+      <data_table.Table table={@table} label={summary.question.topic}>
+        view row(index, row) {
+          <data_table.TableRow
+            table={@table}
+            index={index}
+            row={row}
+            class.combined={row.record.is_combined}
+          />
+        }
+      </data_table.Table>
       <div class="note bases">
         // This tells the question's own skipped and not-asked counts from the cut's, above.
         if @sides is not none { <strong>"The base for “{summary.question.topic}”"</strong> }

@@ -55,3 +55,10 @@ test "Figures accounts for everyone even when nobody else is left" {
   tab.click("Figures for Using the app")
   expect tab.count(css("dialog .sides")) == 0
 }
+
+test "Figures ends with the combined row" {
+  tab = open_tab("/?cut=would_buy.might_buy.from_60")
+  tab.click("Figures for Monthly pass")
+  expect tab.texts(css("dialog tbody tr:last-child > *"))
+    == ["Yes or Maybe", "176", "34.2%", "33.1%", "29.0–37.4%", "444", "74.2%", "▼ Clearly lower"]
+}

@@ -193,6 +193,7 @@ test "a card doesn't say that nobody else was asked, if some of those left out w
 
 test "a cut that takes in all 1,200 keeps its fixed shares, and needs no warning" {
   tab = open_tab("/?cut=under_30.from_30.from_45.from_60")
-  expect tab.count(css(".margin", text: "fixed")) == 9
+  expect tab.count(css("button .margin", text: "fixed")) == 9
+  expect tab.texts(css(".combined .margin")) == ["fixed"]
   expect tab.count(css(".warning")) == 0
 }

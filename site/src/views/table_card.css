@@ -16,6 +16,9 @@ header { display: grid; gap: 0.2rem }
 /* Rows are whole pixels high, or the pinned labels' lines would miss those of their cells. */
 .crosstab td { height: 3.25rem; font-variant-numeric: tabular-nums }
 
+.crosstab .combined > * { border-top: 2px solid var(--foreground) }
+.crosstab .combined th { font-weight: 700; white-space: normal }
+
 .share { font-weight: 700 }
 .margin, .count { color: var(--muted-foreground); font-size: 0.8rem }
 .count { display: block }

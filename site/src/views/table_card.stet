@@ -92,9 +92,9 @@ view ColumnHeading(answer: Answer, is_tested: Bool) {
 view AnswerLine(crosstab: Crosstab, row: Int) {
   question = crosstab.question
   choice = crosstab.choices[row]
-  :single(answer) = choice
+  name = if choice is :single(answer) { copy answer.name } else { "{question.name}-combined" }
 
-  <tr id="row-{answer.name}">
+  <tr id="row-{name}" class.combined={choice is :combined(_, _)}>
     <th scope="row">{choice.label()}</th>
     <Cell question={question} figures={crosstab.total} row={row} mark={none}/>
     for column in crosstab.columns {

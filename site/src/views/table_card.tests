@@ -121,3 +121,30 @@ test "on a phone a table scrolls to its last column, with its answers still in v
 
   expect not tab.overflows_horizontally(css("html"))
 }
+
+test "a combined row comes between the answers and the base, and has its own letters" {
+  tab = open_tab("/?section=tables&cut=would_buy.might_buy")
+  expect on_table(tab, :pass, "tbody th")[2..5] == ["No", "Yes or Maybe", "Base"]
+  expect on_table(tab, :pass, ".combined td") == [
+    "66% ±3.5 620 people",
+    "89% ±6.8 BCD 120 people",
+    "76% ±6.6 CD 154 people",
+    "54% ±5.7 D 170 people",
+    "33% ±4.3 176 people",
+  ]
+  expect tab.count(css(".combined")) == 1
+}
+
+test "clicks on the column question add neither a row nor a column" {
+  tab = open_tab("/?section=tables&columns=pass&cut=would_buy.might_buy")
+  expect on_table(tab, :age, "thead th") == ["Answer", "Total", "Yes (A)", "Maybe (B)", "No (C)"]
+  expect tab.count(css(".combined")) == 0
+}
+
+test "a combined row has its own arrows, where columns share people" {
+  tab = open_tab("/?section=tables&columns=films&cut=would_buy.might_buy")
+  expect List.filled_by(
+    7,
+    column => on_table(tab, :pass, ".combined td:nth-of-type({column + 1}) .mark").join(""),
+  ) == ["", "▲", "", "", "▲", "", "▼"]
+}

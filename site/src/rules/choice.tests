@@ -1,0 +1,13 @@
+fn labels(question: Question, answers: List<Answer>) -> List<Text> {
+  choices_for(question, Cut { answers }).map(choice => choice.label())
+}
+
+test "a combined row takes two different answers to its own question" {
+  expect labels(:pass, []) == ["Yes", "Maybe", "No"]
+  expect labels(:pass, [:would_buy, :north, :coast]) == ["Yes", "Maybe", "No"]
+  expect labels(:pass, [:would_buy, :would_buy]) == ["Yes", "Maybe", "No"]
+}
+
+test "it comes last, and has its answers in the question's order" {
+  expect labels(:pass, [:would_not_buy, :north, :would_buy]) == ["Yes", "Maybe", "No", "Yes or No"]
+}

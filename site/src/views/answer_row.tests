@@ -1,0 +1,66 @@
+import test_tabs { css, open_tab }
+import ../reading { on_card, on_combined_row, on_row, pick }
+
+with test_tabs
+
+test "a second click on a question adds a row for both answers, and Back takes it away" {
+  tab = open_tab("/")
+  pick(tab, :might_buy)
+  expect tab.count(css(".combined")) == 0
+  pick(tab, :would_buy)
+  expect on_card(tab, :pass, ".label") == ["Yes", "Maybe", "No", "Yes or Maybe"]
+  expect on_combined_row(tab, :pass) == ["Yes or Maybe", "66%", "±3.5", "620", ""]
+  expect on_card(tab, :pass, ".base strong") == ["Base: 1,165 answered"]
+  expect tab.count(css(".combined")) == 1
+  tab.click("Raw")
+  expect on_combined_row(tab, :pass) == ["Yes or Maybe", "53%", "±2.9", "620", ""]
+  tab.back()
+  tab.back()
+  expect tab.count(css(".combined")) == 0
+}
+
+test "a combined row can't be clicked" {
+  tab = open_tab("/?cut=would_buy.might_buy")
+  expect on_card(tab, :pass, ".answers button .label") == ["Yes", "Maybe", "No"]
+  address = tab.address()
+  tab.click(css(".combined"))
+  expect tab.address() == address
+}
+
+test "a combined row is for the card's group, and is marked only if that's large enough" {
+  tab = open_tab("/?cut=would_buy.might_buy.from_60")
+  expect on_combined_row(tab, :pass) == ["Yes or Maybe", "33%", "±4.3", "176", "▼ vs 74%"]
+  pick(tab, :from_60)
+  pick(tab, :islands)
+  expect on_combined_row(tab, :pass) == ["Yes or Maybe", "51%", "±17.4", "15", ""]
+  expect on_card(tab, :pass, ".base li") == ["Base: 41 answered (effective 28)"]
+}
+
+test "two answers with no mark can have one together" {
+  tab = open_tab("/?cut=excellent.good.would_buy")
+  expect (on_row(tab, :excellent)[0], on_row(tab, :excellent)[3]) == ("26%", "")
+  expect (on_row(tab, :good)[0], on_row(tab, :good)[3]) == ("35%", "")
+  expect on_combined_row(tab, :rating) == ["Excellent or Good", "61%", "±6.4", "234", "▼ vs 70%"]
+  expect tab.count(css(".finding")) > 0
+  expect not tab.texts(css(".finding .label")).has("Excellent or Good")
+}
+
+test "a combined row is fixed when the weighting sets its answers" {
+  tab = open_tab("/?cut=under_30.from_30")
+  expect on_combined_row(tab, :age) == ["18–29 or 30–44", "58%", "fixed", "347", ""]
+  tab.click("Raw")
+  expect on_combined_row(tab, :age) == ["18–29 or 30–44", "29%", "±2.6", "347", ""]
+}
+
+test "all of a question's answers make its whole base" {
+  expect on_combined_row(open_tab("/?cut=would_buy.might_buy.would_not_buy"), :pass)
+    == ["Yes or Maybe or No", "100%", "±0.5", "1,165", ""]
+}
+
+test "a follow-up's combined row has that question's base, and dashes if it's empty" {
+  tab = open_tab("/?cut=very_easy.fairly_easy")
+  expect on_combined_row(tab, :app) == ["Very easy or Fairly easy", "82%", "±5.2", "251", ""]
+  expect on_card(tab, :app, ".base strong") == ["Base: 321 answered"]
+  pick(tab, :by_phone)
+  expect on_combined_row(tab, :app) == ["Very easy or Fairly easy", "–", "–", "0", ""]
+}
