@@ -57,6 +57,12 @@ button.answer:hover { background: var(--muted) }
 .combined { margin-top: 0.3rem; border-top: 2px solid var(--foreground); border-radius: 0 }
 .combined .label { font-weight: 700 }
 
+/* Beside a mark, a long label would have less room than one of its words. */
+@media (width < 26rem) {
+  .combined .label { grid-column: 1 / -1 }
+  .combined .mark { grid-column: 2 }
+}
+
 .legend {
   display: flex;
   flex-wrap: wrap;

@@ -1,5 +1,6 @@
 import test_tabs { css, open_tab }
 import ../reading { on_card, on_combined_row, on_row, pick }
+import ../rules/questionnaire { Question }
 
 with test_tabs
 
@@ -63,4 +64,31 @@ test "a follow-up's combined row has that question's base, and dashes if it's em
   expect on_card(tab, :app, ".base strong") == ["Base: 321 answered"]
   pick(tab, :by_phone)
   expect on_combined_row(tab, :app) == ["Very easy or Fairly easy", "–", "–", "0", ""]
+}
+
+test "on a phone a combined row can all be read, on its card, under Figures and in its table" {
+  set_time_limit(120s)
+  (width, question, answers) = each(
+    (390, Question.app, "very_easy.fairly_easy"),
+    (320, Question.films, "action.comedy.horror.family.documentary.from_60"),
+  )
+  tab = open_tab("/?cut={answers}")
+  tab.resize(width, 800)
+  for part in [".combined", ".combined .label", "html"] {
+    expect not tab.overflows_horizontally(css(part))
+  }
+
+  count = tab.bounding_box(css(".combined .count"))
+  expect count.x + count.width <= F64(width)
+  tab.click("Figures for {question.topic}")
+  for part in ["dialog", "dialog .combined"] { expect not tab.overflows_horizontally(css(part)) }
+
+  tab.press("escape")
+  tab.click("Tables")
+  for part in [".combined th", "html"] { expect not tab.overflows_horizontally(css(part)) }
+
+  // The pinned label leaves room for a whole column beside it.
+  frame = tab.bounding_box(css("#table-{question.name} .crosstab"))
+  total = tab.bounding_box(css(".combined td:first-of-type"))
+  expect total.x + total.width <= frame.x + frame.width
 }

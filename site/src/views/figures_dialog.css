@@ -2,4 +2,4 @@
 .heading { display: grid; grid-template-columns: 1fr auto; gap: 1rem; align-items: start }
 
 .combined { font-weight: 700 }
-.combined > :global(*) { white-space: normal }
+.combined > :global(:first-child) { white-space: normal }

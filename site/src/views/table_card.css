@@ -17,7 +17,7 @@ header { display: grid; gap: 0.2rem }
 .crosstab td { height: 3.25rem; font-variant-numeric: tabular-nums }
 
 .crosstab .combined > * { border-top: 2px solid var(--foreground) }
-.crosstab .combined th { font-weight: 700; white-space: normal }
+.crosstab .combined th { padding-block: 0.25rem; font-weight: 700; white-space: normal }
 
 .share { font-weight: 700 }
 .margin, .count { color: var(--muted-foreground); font-size: 0.8rem }
