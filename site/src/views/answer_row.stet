@@ -1,6 +1,7 @@
 // One answer, or the clicked ones combined: its share as a bar, its margin as a whisker, and
 // the exact number of people.
 import ../format
+import ../rules/choice { Choice }
 import ../rules/estimate { Estimate }
 import ../rules/summary { Row }
 import ../survey
@@ -62,6 +63,15 @@ view Bar(found: Estimate, others: Estimate?, has_whisker: Bool) {
 
 // How far along the track a share lies, as a percentage.
 fn along(share: F64) -> F64 { (share * 100.0).round_to(1) }
+
+// Where a question takes several answers, its combined row isn't the sum that a reader expects.
+pub view OverlapNote(last_row: Choice?) {
+  if last_row is some(:combined(question, _)) and question.kind == :several_answers {
+    <p class="note overlap">
+      "The combined row counts each person once, even if they gave several of its answers."
+    </p>
+  }
+}
 
 pub view Legend() {
   <ul class="note legend">

@@ -1,5 +1,5 @@
 import test_tabs { css, open_tab }
-import ../reading { on_card, on_combined_row, on_row, pick }
+import ../reading { headcount, on_card, on_combined_row, on_row, on_table, pick }
 import ../rules/questionnaire { Question }
 
 with test_tabs
@@ -91,4 +91,21 @@ test "on a phone a combined row can all be read, on its card, under Figures and 
   frame = tab.bounding_box(css("#table-{question.name} .crosstab"))
   total = tab.bounding_box(css(".combined td:first-of-type"))
   expect total.x + total.width <= frame.x + frame.width
+}
+
+test "where several answers are allowed, a combined row counts people once, and says so" {
+  // Added up, Action and Comedy would be 106%, and 1,103 people.
+  tab = open_tab("/?cut=action.comedy")
+  expect on_combined_row(tab, :films) == ["Action or Comedy", "78%", "±3.1", "853", ""]
+  expect headcount(tab).starts_with("853 people")
+  note = "The combined row counts each person once, even if they gave several of its answers."
+  expect on_card(tab, :films, ".overlap") == [note]
+  tab.click("Figures for Films")
+  expect tab.texts(css("dialog .overlap")) == [note]
+  tab.press("escape")
+  tab.click("Tables")
+  expect on_table(tab, :films, ".combined td")[0] == "78% ±3.1 853 people"
+  expect on_table(tab, :films, ".overlap") == [note]
+  tab.visit("/?cut=action.would_buy.might_buy")
+  expect tab.count(css(".overlap")) == 0
 }

@@ -6,6 +6,7 @@ import ../format
 import ../rules/estimate { Confidence }
 import ../rules/summary { Response, Row, Summary }
 import ../survey
+import ./answer_row { OverlapNote }
 
 data Line {
   answer: Text,
@@ -71,6 +72,7 @@ pub view FiguresDialog(summary: Summary, is_fixed: Bool, on.close) {
           />
         }
       </data_table.Table>
+      <OverlapNote last_row={summary.rows.last()?.choice}/>
       <div class="note bases">
         // This tells the question's own skipped and not-asked counts from the cut's, above.
         if @sides is not none { <strong>"The base for “{summary.question.topic}”"</strong> }

@@ -4,7 +4,7 @@ import ../rules/estimate { is_large_enough, least_effective_count }
 import ../rules/questionnaire { Question, gate }
 import ../rules/summary { Response, Summary }
 import ../survey
-import ./answer_row { AnswerRow }
+import ./answer_row { AnswerRow, OverlapNote }
 import ./figures_dialog { FiguresDialog }
 
 pub view QuestionCard(summary: Summary) {
@@ -33,6 +33,7 @@ pub view QuestionCard(summary: Summary) {
     <div class="answers" class.shaky={not is_large_enough(summary.group.base)}>
       for index, row in summary.rows key index { <AnswerRow row={row} is_fixed={is_fixed}/> }
     </div>
+    <OverlapNote last_row={summary.rows.last()?.choice}/>
     <Caveats summary={summary}/>
     <Base response={summary.group}/>
   </section>

@@ -7,6 +7,7 @@ import ../rules/crosstab { Crosstab, Figures, Mark }
 import ../rules/questionnaire { Answer, Question }
 import ../rules/summary { Response }
 import ../survey
+import ./answer_row { OverlapNote }
 import ./question_card { QuestionTitle }
 
 data Line { label: Text, part: BasePart? = none }
@@ -68,6 +69,7 @@ pub view TableCard(crosstab: Crosstab) {
         }
       }
     </data_table.Table>
+    <OverlapNote last_row={crosstab.choices.last()}/>
     <UnplacedNote crosstab={crosstab}/>
   </section>
 }
