@@ -73,6 +73,16 @@ pub view Method() {
       "margins and the exact number of people."
     </Topic>
     <Topic
+      title="Combined rows"
+      invitation="See two ratings that differ only together"
+      example={Settings { cut: Cut { answers: [:would_buy, :excellent, :good] } }}
+    >
+      "Click two or more answers to a question, and it gets a row that adds them up before rounding, "
+      "on Results and in Tables. The row has the same base as those above it, and its own margin and "
+      "marks. Where several answers are allowed, it counts each person once, so it can be less than "
+      "the sum of its answers."
+    </Topic>
+    <Topic
       title="Tables"
       invitation="See who is in Total and no other column"
       example={Settings { section: :tables, columns_by: :app }}

@@ -1,5 +1,5 @@
 import test_tabs { css, open_tab }
-import ../reading { across, headcount, on_table }
+import ../reading { across, headcount, on_card, on_table }
 
 with test_tabs
 
@@ -37,4 +37,11 @@ test "the examples of tables show what they promise" {
   tab.back()
   tab.click("See every question by films")
   expect across(tab, :would_buy, "td:nth-of-type(5) .mark") == ["▲"]
+}
+
+test "the example of a combined row has a mark that neither of its answers has" {
+  tab = open_tab("/?section=method")
+  tab.click("See two ratings that differ only together")
+  marks = on_card(tab, :rating, ".mark")
+  expect [marks[0], marks[1], marks[4]] == ["", "", "▼ vs 70%"]
 }
