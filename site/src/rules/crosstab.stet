@@ -26,7 +26,7 @@ spec fn are_figures_of(
 }
 
 fn figures(people: [Person], question: Question, choices: [Choice]) -> Figures {
-  proved require every choice in choices { choice.question() == question }
+  proved require every choice in choices { choice.belongs_to(question) }
   claim are_figures_of(result, people, question, choices)
 
   found = response(people, question)
@@ -61,7 +61,7 @@ spec fn is_column_of(
 }
 
 fn column_for(members: [Person], answer: Answer, question: Question, choices: [Choice]) -> Column {
-  proved require every choice in choices { choice.question() == question }
+  proved require every choice in choices { choice.belongs_to(question) }
   claim result.answer == answer and is_column_of(result, members, question, choices)
 
   group = figures(members.filter(person => person.chose(answer)), question, choices)
@@ -76,7 +76,7 @@ fn columns_for(
   choices: [Choice],
   columns_by: Question,
 ) -> List<Column> {
-  proved require every choice in choices { choice.question() == question }
+  proved require every choice in choices { choice.belongs_to(question) }
   claim result.map(column => column.answer) == columns_by.answers()
   claim every column in result { is_column_of(column, members, question, choices) }
 
@@ -120,7 +120,7 @@ fn crosstab(people: [Person], clicked: Cut, question: Question, columns_by: Ques
   spec shown = clicked.without(columns_by).without(question)
   spec inside = people.filter(person => shown.includes(person))
   claim result.question == question and result.columns_by == columns_by and result.cut == shown
-  claim result.choices == choices_for(question, clicked)
+  claim result.choices == choices_for(question, clicked.without(columns_by))
   claim are_figures_of(result.total, inside, question, result.choices)
   claim result.columns.map(column => column.answer) == columns_by.answers()
   claim every column in result.columns { is_column_of(column, inside, question, result.choices) }
@@ -133,7 +133,7 @@ fn crosstab(people: [Person], clicked: Cut, question: Question, columns_by: Ques
 
   cut = clicked.without(columns_by).without(question)
   members = people.filter(person => cut.includes(person))
-  choices = choices_for(question, clicked)
+  choices = choices_for(question, clicked.without(columns_by))
   prove identical(members[..], inside)
   proof answers_are_distinct(columns_by)
   Crosstab {
@@ -153,9 +153,10 @@ pub fn tabulate(people: [Person], clicked: Cut, columns_by: Question) -> List<Cr
     identical(found, crosstab(people, clicked, found.question, columns_by))
   }
 
-  Question.all
-    .filter(question => question != columns_by)
-    .map(question => crosstab(people, clicked, question, columns_by))
+  questions = Question.all.filter(question => question != columns_by)
+  crosstabs = questions.map(question => crosstab(people, clicked, question, columns_by))
+  prove every at in 0..questions.size { crosstabs[at].question == questions[at] }
+  crosstabs
 }
 
 spec fn agrees_with(found: Figures, card: Summary) -> Bool {
@@ -172,9 +173,14 @@ pub proof fn total_agrees_with_results(
   confidence: Confidence,
 ) {
   spec found = crosstab(people, clicked, question, columns_by)
-  claim agrees_with(
+  spec kept = clicked.without(columns_by)
+  claim agrees_with(found.total, summarize(people, kept, question, confidence))
+
+  same_people_agree(
     found.total,
-    summarize(people, clicked.without(columns_by), question, confidence),
+    summarize(people, kept, question, confidence),
+    people.filter(person => kept.without(question).includes(person)),
+    choices_for(question, kept),
   )
 }
 
@@ -226,6 +232,9 @@ proof fn one_more_click_agrees(
 
   claim agrees_with(column.group, summarize(people, narrower, question, confidence))
 
+  prove identical(narrower.answers_to(question), cut.answers_to(question))
+  prove identical(choices_for(question, narrower), choices)
+  prove identical(narrower.without(question), shown.toggled(column.answer))
   further_click_narrows(shown, column.answer, narrower.without(question), people)
   same_people_agree(
     column.group,

@@ -129,6 +129,10 @@ pub fn Cut.questions(self) -> List<Question> {
 
 // The clicked answers to a question, in that question's order.
 pub fn Cut.answers_to(self, question: Question) -> List<Answer> {
+  claim every answer: Answer {
+    result.has(answer) == (@answers.has(answer) and answer.question == question)
+  }
+
   question.answers().filter(answer => @answers.has(answer))
 }
 

@@ -32,6 +32,8 @@ pub fn differences(summaries: [Summary], cut: Cut) -> List<Finding> {
       and identical(some(found.against), found.row.others.share())
   }
 
+  claim every found in result { found.row.choice == :single(found.answer) }
+
   // The page says that there's no clear difference only if no answer on those cards has a mark.
   claim if result.is_empty() {
     every summary in summaries {
@@ -87,6 +89,7 @@ pub fn why_nothing_differs(
 
 // The answers that weighting moves furthest, apart from the ones that it sets.
 pub fn shifts(summaries: [Summary]) -> List<Finding> {
+  claim every found in result { found.row.choice == :single(found.answer) }
   claim every found in result {
     any summary in summaries { summary.rows.has(found.row) }
   }

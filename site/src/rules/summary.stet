@@ -68,11 +68,12 @@ pub fn response(people: [Person], question: Question) -> Response {
 
 // The base is people and not ticks, even if a question takes several answers.
 pub fn proportion(people: [Person], choice: Choice, base: Tally) -> Proportion {
+  proved require choice.belongs_to(choice.question())
   proved require adds_up(base, answerers(people, choice.question()))
   claim is_proportion_of(result, people, choice)
   claim result.base == base
 
-  // No answer can come out at more than 100%.
+  // No row can come out at more than 100%.
   claim result.part.count <= base.count and result.part.weight <= base.weight
 
   // That's because whoever chose it is in the base.
@@ -114,6 +115,11 @@ pub fn summarize(
   // The page compares the two cuts to tell whether a card is showing the clicked group.
   claim (result.cut == clicked) == every answer in clicked.answers { answer.question != question }
 
+  // Such a card has no combined row, so "How they differ from the rest" passes over no mark.
+  claim if result.cut == clicked {
+    every row in result.rows { row.choice is :single(_) }
+  }
+
   cut = clicked.without(question)
   split = cut.split(people)
   prove identical(split.group[..], inside)
@@ -151,5 +157,26 @@ pub proof fn blanks_count_for_nothing(
     prove whole.rows[at].choice == trimmed.rows[at].choice
     prove identical(whole.rows[at].group, trimmed.rows[at].group)
     prove identical(whole.rows[at].others, trimmed.rows[at].others)
+  }
+}
+
+// Clicking a question's own answers changes none of its bases, and no row of a single answer.
+pub proof fn other_rows_are_unchanged(
+  people: [Person],
+  clicked: Cut,
+  question: Question,
+  confidence: Confidence,
+) {
+  spec card = summarize(people, clicked, question, confidence)
+  spec plain = summarize(people, clicked.without(question), question, confidence)
+  claim card.group == plain.group and card.others == plain.others
+  claim plain.rows.size == question.answers().size
+  claim every at in 0..plain.rows.size { card.rows[at] == plain.rows[at] }
+
+  prove identical(plain.cut, card.cut)
+  prove every at in 0..plain.rows.size { card.rows[at] == plain.rows[at] } by {
+    prove identical(card.rows[at].choice, plain.rows[at].choice)
+    prove identical(card.rows[at].group, plain.rows[at].group)
+    prove identical(card.rows[at].others, plain.rows[at].others)
   }
 }

@@ -65,7 +65,7 @@ view Bar(found: Estimate, others: Estimate?, has_whisker: Bool) {
 fn along(share: F64) -> F64 { (share * 100.0).round_to(1) }
 
 // Where a question takes several answers, its combined row isn't the sum that a reader expects.
-pub view OverlapNote(last_row: Choice?) {
+pub view OverlapNote(last_row: read Choice?) {
   if last_row is some(:combined(question, _)) and question.kind == :several_answers {
     <p class="note overlap">
       "The combined row counts each person once, even if they gave several of its answers."
