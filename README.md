@@ -6,6 +6,7 @@ raw replies reject a monthly pass by 47% to 31%, and the weighted ones want it b
 
 - **Results.** Click any answer, and every other question is redrawn for those people, with margins
   of error, and with ▲ or ▼ where they clearly differ from everyone else. Click it again to let go.
+  Click two or more answers to a question, and a combined row such as "Yes or Maybe" adds them up.
   **Raw** turns the weights off, and **Figures** gives a question's numbers in full.
 - **Tables.** Read every question by age, or by any other question, with tests between the columns.
   **Download tables** saves all eleven as one CSV.
@@ -38,9 +39,10 @@ is only tested.
 | The exact unweighted count is always shown. | Every answer has a row, whose count is the number of people in the group who chose it. Each line of "How they differ from the rest" and "What weighting changes" is one of those rows, with that row's shares. | That the cards and both lists draw those counts, that each card gives everyone else's base, and that the group's count stays in view. |
 | No difference is marked when the effective sample is too small. | A marked answer, on a card or in "How they differ from the rest", has an effective sample of at least 30 on both sides, and so at least 30 real people. That list takes nothing from a card that shows a wider group. A comparison is refused as too small in no other case. "No clear difference" is the reason for an empty list exactly when some question was large enough to test. | That the page draws no other marks, and the reason that each card gives for having none. |
 | Marks show clear differences from everyone else. | ▲ goes only on a weighted share that's above everyone else's, and ▼ only on one below. "How they differ from the rest" is empty only if none of the group's cards has a mark. | Whether a gap is wide enough to mark, against a slow model, and how often equal groups get a mark. Which answers the two lists choose, and their order. |
-| Tables and Results never disagree. | Every other question has a table, in order, with a column for each answer to the column question. A column has exactly the counts, sums of weights and base that Results has for the table's cut plus its answer, and Total those for the cut alone. The counts of Total's base who weren't asked the column question, or skipped it, are exact. | That both sections and the download turn those into the same shares, margins and "fixed". The rest of the download. |
+| Tables and Results never disagree. | Every other question has a table, in order, with a column for each answer to the column question. A column has exactly the counts, sums of weights and base that Results has for the table's cut plus its answer, and Total those for the cut alone, with the same answers clicked under the table's own question. The counts of Total's base who weren't asked the column question, or skipped it, are exact. | That both sections and the download turn those into the same shares, margins and "fixed". The rest of the download. |
 | No test in a table has the same person on both sides. | ▲ and ▼ are against exactly those in the table's cut who answered the column question without that column's answer. Letters are used only if that question takes one answer, and then two columns could share someone only if their form had two answers to it. No two columns are each marked higher than the other. | That none of the 1,200 forms has two such answers. That Total gets no mark. |
 | A table marks nothing on a small sample, and says what wasn't tested. | A letter or an arrow has an effective sample of at least 30 on both sides, and points the right way. A cell has just the marks that Results' test gives. It counts as not tested exactly when its column, or all that it could be compared with, is under 30. | Which letter names which column. That the page and the download give those marks and no others, and say "not tested". |
+| A combined row counts the people who gave any of the clicked answers. | A card has one, after its answers, exactly when two or more of them are clicked, and it's for just those answers, in order. So has a table. It counts each of those people once, out of the same base as the rows above, and never outweighs that base. Where nobody gave two of its answers, its count and weight are the sums of theirs. What's proved above about marks holds for it too, and so does the agreement of Tables and Results. A card's other rows, marks and bases are what they'd be without those clicks. Neither list has a combined row. | Its label, margin and "fixed". That the card, **Figures**, the table and the download draw it alike. That it leaves a table's other marks alone, and fits a phone. |
 | Margins widen with the weights. | The effective count is Kish's, rounded down, and is never more than the real count. No answer's own effective size is more than Kish's. | The margins that are made from those sizes, against published intervals and the slow model. How often they cover the truth, in 100 invented surveys and over every result of generated ones. That uneven weights widen the margin of a given share. |
 | Raking makes age and region match the known shares. | Every age and region has the target that was given for it. Each step changes nothing but weights, and gives the same weight to any two people of the same age and region. The last step has exactly the weights that are given out. | That each step's weights are those of a textbook raking, and that it finds a match, for generated targets and the most lopsided ones. That the replay draws those steps. |
 
@@ -107,7 +109,7 @@ in site/src/survey.tests work out their own, for every card, from the ticks and 
 - Nothing is marked unless both sides have an effective sample of at least 30 for that question. A
   column that's under 30, or has nothing of 30 to be compared with, is hatched and says "Not tested".
   That includes an empty one.
-- The download has a line for each cell, by question, then answer, then column. Share and Margin are
+- The download has a line for each cell, by question, then row, then column. Share and Margin are
   points to one decimal, and are empty for an empty base. Margin may be "fixed". Mark is the letters,
   "higher", "lower" or "not tested", and is empty for Total and for no clear difference. Cut is that
   table's own. Weights is "Raw", "Customer records", or all nine custom targets.
@@ -121,7 +123,8 @@ in site/src/survey.tests work out their own, for every card, from the ticks and 
 - If the question takes one answer, that's the clicked rows added up, before rounding.
 - If it takes several, someone who gave more than one of the clicked answers is counted once, so the
   row can be less than their sum, and a note under it says so. The ticket says to add the rows up,
-  but here that would give a count that isn't of people, and a share that could pass 100%.
+  but here that would give a count that isn't of people, and a share that could pass 100%: "Action or
+  Comedy" is 78%, 853 people, where the sum would be 106%, 1,103.
 - It's for the same people and base as the rows above it. Its margin and marks are worked out from
   its own share, as for any answer, and "fixed" and the dash for an empty base apply too.
 - It's on the question's card, under **Figures**, in the question's table and in **Download tables**,
