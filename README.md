@@ -25,29 +25,101 @@ experimental, and it has only been tried in Chromium.
 
 ## The rules that it keeps
 
-The proofs are about the code in site/src/rules, for any people, weights, cut and targets. They cover
-calls that return: a sample weighing more than about 300,000 people would overflow, and panic. They
-stop at the page. That it passes this code the right people and settings, and draws what comes back,
-is only tested.
+The proofs cover the calculations in site/src/rules, for any people, weights, clicks and targets. A
+sample that weighed more than about 300,000 people would overflow and panic, but this one is 1,200.
 
-| Rule | Proved | Only tested |
-|-|-|-|
-| A click recuts every other question for those people. | A cut picks exactly the people who gave one of the clicked answers to each clicked question, in whatever order they were clicked. A question's figures are for the cut less that question's own answers, and that's the cut they report. | Keeping the cut in the address, and the words that describe it. |
-| A group is compared only with people who answered what was clicked. | Everyone else is exactly the people outside the group who answered every question in the card's cut. Taking those who didn't out of the sample changes no share, base or mark on that card. A card's counts of the group, everyone else, and those left out as not asked and as skipped are exact, and add up to the whole sample. Going by the counts that it's given, "How they differ from the rest" has "That's everyone" as its reason only if there are no others and nobody is left out, and never blames a small sample when there are no others. | The sentences that give those counts and reasons, and which shares say "fixed". |
-| People who were never asked a question stay out of its base. | A base is exactly the people who were asked and answered, each counted once however many answers they gave. The skipped and not-asked counts are exact, and the three make up the group. So it is for everyone else. A tick under "Why no pass" counts only after "No", and one under "Using the app" only after "In the app". A share is its answer's weight out of its base's, apart from rounding, and no answer outweighs its base. | Writing a share as a percentage. |
-| Filtering never changes anyone's weight. | A cut puts each person, unchanged, in exactly one of the group, everyone else and those left out. Every total for a question is the sum of the weights that its people came with. | That the page rakes the whole sample and not the group. Every member's weight is read back in six cuts, under the default targets, custom ones and none. |
-| The exact unweighted count is always shown. | Every answer has a row, whose count is the number of people in the group who chose it. Each line of "How they differ from the rest" and "What weighting changes" is one of those rows, with that row's shares. | That the cards and both lists draw those counts, that each card gives everyone else's base, and that the group's count stays in view. |
-| No difference is marked when the effective sample is too small. | A marked answer, on a card or in "How they differ from the rest", has an effective sample of at least 30 on both sides, and so at least 30 real people. That list takes nothing from a card that shows a wider group. A comparison is refused as too small in no other case. "No clear difference" is the reason for an empty list exactly when some question was large enough to test. | That the page draws no other marks, and the reason that each card gives for having none. |
-| Marks show clear differences from everyone else. | ▲ goes only on a weighted share that's above everyone else's, and ▼ only on one below. "How they differ from the rest" is empty only if none of the group's cards has a mark. | Whether a gap is wide enough to mark, against a slow model, and how often equal groups get a mark. Which answers the two lists choose, and their order. |
-| Tables and Results never disagree. | Every other question has a table, in order, with a column for each answer to the column question. A column has exactly the counts, sums of weights and base that Results has for the table's cut plus its answer, and Total those for the cut alone, with the same answers clicked under the table's own question. The counts of Total's base who weren't asked the column question, or skipped it, are exact. | That both sections and the download turn those into the same shares, margins and "fixed". The rest of the download. |
-| No test in a table has the same person on both sides. | ▲ and ▼ are against exactly those in the table's cut who answered the column question without that column's answer. Letters are used only if that question takes one answer, and then two columns could share someone only if their form had two answers to it. No two columns are each marked higher than the other. | That none of the 1,200 forms has two such answers. That Total gets no mark. |
-| A table marks nothing on a small sample, and says what wasn't tested. | A letter or an arrow has an effective sample of at least 30 on both sides, and points the right way. A cell has just the marks that Results' test gives. It counts as not tested exactly when its column, or all that it could be compared with, is under 30. | Which letter names which column. That the page and the download give those marks and no others, and say "not tested". |
-| A combined row counts the people who gave any of the clicked answers. | A card has one, after its answers, exactly when two or more of them are clicked, and it's for just those answers, in order. So has a table. It counts each of those people once, out of the same base as the rows above, and never outweighs that base. Where nobody gave two of its answers, its count and weight are the sums of theirs. What's proved above about marks holds for it too, and so does the agreement of Tables and Results. A card's other rows, marks and bases are what they'd be without those clicks. Neither list has a combined row. | Its label, margin and "fixed". That the card, **Figures**, the table and the download draw it alike. That it leaves a table's other marks alone, and fits a phone. |
-| Margins widen with the weights. | The effective count is Kish's, rounded down, and is never more than the real count. No answer's own effective size is more than Kish's. | The margins that are made from those sizes, against published intervals and the slow model. How often they cover the truth, in 100 invented surveys and over every result of generated ones. That uneven weights widen the margin of a given share. |
-| Raking makes age and region match the known shares. | Every age and region has the target that was given for it. Each step changes nothing but weights, and gives the same weight to any two people of the same age and region. The last step has exactly the weights that are given out. | That each step's weights are those of a textbook raking, and that it finds a match, for generated targets and the most lopsided ones. That the replay draws those steps. |
+Two things are only tested, for every rule below:
 
-The match itself is checked on every call: raking gives out weights only if every share is within
-0.01 points of its target. What's proved is that the check is right, and can't be skipped.
+- **What you see.** That the page hands the calculations the right people and settings, and that it
+  draws and downloads what comes back. This includes the address, rounding, "fixed", labels, column
+  letters and every sentence.
+- **How wide a margin is, and whether a gap is wide enough to mark.** The proofs say when a mark is
+  forbidden, and which way it points, but not that a real difference gets one. Tests compare margins
+  and marks with published intervals and a slow model. They also count how often margins cover the
+  truth, and how often equal groups get a mark.
+
+Below, a *cut* is the clicked answers, and its *group* is the people it picks. A *base* is the people
+that a share is out of. An *effective sample* is how many people of equal weight would be as precise.
+
+What follows is proved, except where it says otherwise.
+
+**A click recuts every other question for those people.**
+- The group is exactly the people who gave one of the clicked answers to each clicked question,
+  whatever the order of the clicks.
+- Each card goes by the cut less its own question's answers.
+
+**A group is compared only with people who answered what was clicked.**
+- "Everyone else" is exactly the people outside the group who answered every question in the card's
+  cut. Those who didn't answer have no effect on that card's shares, bases or marks.
+- The counts of the group, everyone else, not asked and skipped are exact, and make the whole sample.
+
+**People who were never asked a question stay out of its base.**
+- A base is exactly the people who were asked and answered, each counted once. Those who skipped, and
+  those who weren't asked, are counted exactly. This holds for the group and for everyone else.
+- A tick under "Why no pass" counts only after "No", and one under "Using the app" only after "In
+  the app".
+- A share is its answer's weight out of its base's, and no answer outweighs its base.
+
+**Filtering never changes anyone's weight.**
+- A cut leaves each person unchanged, and every total adds up the weights that its people came with.
+- That the page rakes the whole sample, and not just the group, is only tested.
+
+**The exact unweighted count is always shown.**
+- Every answer has a row, which counts exactly the people in the group who chose it.
+- Each line of "How they differ from the rest" and "What weighting changes" is one of those rows,
+  with that row's shares. Which rows they choose, and in what order, is only tested.
+
+**No difference is marked when the effective sample is too small.**
+- A mark, on Results or in Tables, needs an effective sample of at least 30 on both sides, and so at
+  least 30 real people. That's the base on each side. Far fewer may have given the marked answer.
+- On Results, a comparison is refused as too small in no other case.
+- A table's cell is "not tested" exactly when its column is under 30, or all that it could be
+  compared with is.
+
+**Marks show clear differences from everyone else.**
+- ▲ or a letter goes only on a share that's above the one it's compared with, and ▼ only on one below.
+- "How they differ from the rest" lists only marked answers, from the cards of questions that weren't
+  clicked. It's empty only if none of those has a mark. A clicked question's card can still have one.
+- When that list is empty, its reason is "No clear difference" exactly when one of those cards was
+  large enough to test. It's "That's everyone" only if the group is the whole sample. It never blames
+  a small sample when there's nobody to compare with.
+
+**Tables and Results never disagree on a count, a weight or a base.** Their marks can differ.
+- Each answer to the column question has a column, and each other question has a table. A table goes
+  by the cut less the answers to its own question and to the column question.
+- A column has the figures that Results gives for the table's cut plus that column's answer. Total
+  has those for the cut alone.
+- Those in Total's base who skipped the column question, or weren't asked it, are counted exactly.
+- A cell's marks come from the same test that Results uses. That Total gets none is only tested.
+
+**No test in a table has the same person on both sides.**
+- ▲ and ▼ are against exactly those in the table's cut who answered the column question without
+  giving that column's answer.
+- Letters are used only if the column question takes one answer. Two columns could then share someone
+  only if a form had two answers to it. That none of the 1,200 does is only tested.
+- No two columns are each marked higher than the other.
+
+**A combined row counts the people who gave any of the clicked answers.**
+- A card or a table has one, after its answers, exactly when two or more of them are clicked.
+- It counts each person once, out of the same base as the rows above. Where nobody gave two of its
+  answers, it's the sum of their rows.
+- The rules above for marks, and for Tables and Results agreeing, hold for it too.
+- It changes no other row, mark or base on a card. For a table's marks, that's only tested.
+- It's never in "How they differ from the rest" or "What weighting changes".
+
+**Margins widen with the weights.**
+- The effective sample follows Kish's formula, rounded down, and is never more than the real count.
+  One answer's own effective sample can be smaller than its base's, but never larger.
+- It's only tested that margins are made from these, and so widen.
+
+**Raking makes age and region match the known shares.**
+- The match is checked on every call: raking gives out weights only if every age and region is within
+  0.01 points of the target entered for it. What's proved is that the check is right, and can't be
+  skipped.
+- Each step changes nothing but weights, and people of the same age and region always weigh the same.
+  The last step has the weights that are given out.
+- It's only tested that raking finds a match and doesn't give up, even for the most lopsided targets,
+  and that its weights are those of a textbook raking.
 
 Most figures that the page tests expect come from a separate calculation on the same forms. The tests
 in site/src/survey.tests work out their own, for every card, from the ticks and the downloaded weights.
