@@ -58,3 +58,55 @@ These aren't counted as bugs.
 Three gaps that the owner has already accepted are as README.md describes them. `?cut=comedy` has a
 mark by chance. `?cut=islands.would_buy` is 6 people, and has a mark on a card that shows a wider
 group. `?targets=97.1.1.1.1.1.1.1.96` has an effective sample of 4.
+
+## 2027-01-08, second review, at 569393b
+
+Three small bugs, all in what's drawn or said. No figure or mark was found to be wrong. The code
+hasn't changed since the first review, so that one's bugs and questions are still open.
+
+### What was tried
+
+All of it was on the built site, in Chromium, and on parts that the first review doesn't list.
+
+- 180 views, spread over four weightings and the three confidences, were compared with a separate
+  model. That covered all twelve Figures dialogs in each (9,431 rows), the warnings on the cards, the
+  group's panel, and which lines both lists of findings choose, in order. The only difference was
+  that Figures writes its People as "1165", where a card has "1,165".
+- Each step of the replay, and the table of weights, against a separate raking for three sets of
+  targets. Also a cut's download against the whole sample's, and ten forms under each weighting.
+- Method's ten examples and Back from each, and the jump from a finding to its answer.
+- The keyboard alone, the names that a screen reader is given, double clicks, four clicks in one
+  frame, and 301 presses of one answer. Also leaving the site and coming back, with targets half typed.
+- Dark mode, high contrast, larger text, a phone on its side, and printing to PDF.
+
+### Bugs
+
+1. **In high contrast, a clicked answer's label and share can't be read.**
+   - Input: turn on forced colors, as a Windows contrast theme does, and click "Yes". This was seen
+     with Chromium's emulation of `forced-colors: active`, and not on Windows itself.
+   - Right answer: "Yes" and "41%" stay readable, as the other rows do.
+   - What it did: they turn white on cream in the light theme, and black on dark brown in the dark
+     one, so they all but vanish. Every answer that isn't clicked also has no bar.
+2. **On a narrow phone, or with larger text, a label is drawn over its mark.**
+   - Input: `?cut=from_60` at 320 pixels wide, and the Films card.
+   - Right answer: "Documentary", and then "▲ vs 14%", both readable. SPEC.md promises marks on clear
+     differences.
+   - What it did: the label's last letters and the ▲ are on top of each other, for 13 pixels.
+   - At 390 pixels with the browser's text size at 20, it's 25 pixels, and "Excellent" and
+     "£50,000–£79,999" run into their marks too. At 360 and 390 with the usual text, nothing did.
+3. **Figures says "Too few to compare" where the reason is that nobody else was asked.**
+   - Input: click "No" under Monthly pass, and open Figures for "Why no pass". "In the app" and
+     "Using the app" do the same.
+   - Right answer: the card's reason, "Nobody else was asked", or no verdict. README.md says that when
+     there's nobody to compare with, "that's the reason given". A larger sample wouldn't help.
+   - What it did: under the heading "This group", every row says "Too few to compare", for a base of
+     535. Only the sums below the table show that all 620 others weren't asked.
+
+### For the owner to decide
+
+1. **Should the page print properly?** Nothing promises it, but researchers hand these figures over.
+   With backgrounds off, as is the default, Results prints no bars. What's left of each one is two
+   ticks and the diamond for everyone else, which could be read as the group's share. A long cut also
+   runs off the paper: on A4, the last chip of this one is "Income: £25,0".
+
+       ?section=tables&columns=booking&cut=under_30.from_30.would_buy.might_buy.excellent.good.from_25k.from_50k
