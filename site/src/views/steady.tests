@@ -1,5 +1,5 @@
 import test_tabs { BrowserTab, css, open_blank_tab, open_tab, wait }
-import ../rules/questionnaire { Answer }
+import ../rules/questionnaire { Answer, Question }
 
 with test_tabs
 
@@ -57,5 +57,45 @@ test "at the foot of the page, an answer that's let go is still under the pointe
     wait(1s)
     expect tab.address() == address
     expect middle(tab, :coast).is_near(place, 2.0)
+  }
+}
+
+// One answer from each card that has any in view, clear of the pinned bar.
+fn answers_in_view(tab: BrowserTab, height: Int) -> List<Answer> {
+  bar = tab.bounding_box(css(".pinned"))
+  boxes = tab.bounding_boxes(css("button.answer"))
+  var found = Map<Question, Answer>()
+  for index, answer in Question.all.flat_map(question => question.answers()) {
+    box = boxes[index]
+    if box.y >= bar.y + bar.height + 20.0 and box.y + box.height <= F64(height) {
+      found[answer.question] = answer
+    }
+  }
+
+  found.values()
+}
+
+// The top and the foot matter most, since the page can't be scrolled past them.
+test "however the page is scrolled, an answer stays put, and a second click undoes the first" {
+  set_time_limit(120s)
+  (width, height) = each((390, 900), (800, 1_300), (1_400, 900))
+  tab = open_tab(each("/", "/?cut=from_30.from_45.would_buy.valleys.islands.from_50k.from_80k"))
+  cut = tab.texts(css(".chips"))
+  tab.resize(width, height)
+  for pixels in [0.0, 900.0, 10_000.0] {
+    scroll(tab, pixels)
+    answers = answers_in_view(tab, height)
+    expect not answers.is_empty()
+    for answer in answers {
+      before = tab.bounding_box(row(answer))
+      tab.point_at(row(answer), 20.0, 20.0)
+      for is_undone in [false, true] {
+        tab.pointer_down()
+        tab.pointer_up()
+        after = tab.bounding_box(row(answer))
+        expect after.x.is_near(before.x, 2.0) and after.y.is_near(before.y, 2.0)
+        expect (tab.texts(css(".chips")) == cut) == is_undone
+      }
+    }
   }
 }
