@@ -130,6 +130,9 @@ in site/src/survey.tests work out their own, for every card, from the ticks and 
   question that the person wasn't asked is ignored.
 - Two answers to one question mean either, and answers to different questions mean both. A question
   isn't cut by its own answers, and its card says who it's showing.
+- An answer that's clicked or let go stays within 2 pixels of where it was on the screen, so clicking
+  the same spot twice leaves the cut as it was. Where the page can't scroll far enough for that, at
+  its top or its foot, it gets blank space until the cut next changes.
 - "Everyone else" is the people outside the group who answered every question in the cut. Anyone who
   skipped one, or was never asked it, is on neither side, even if another answer already puts them
   outside the group. A card goes by its own cut, which is the clicked answers less its own question's.

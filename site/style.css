@@ -17,6 +17,9 @@
 
 html, body { background: var(--paper) }
 
+/* In a very tall window, a click could add a scroll bar, and so move its answer sideways. */
+:root:has(.results):not(:has(:modal)) { overflow-y: scroll }
+
 h1, h2, h3, p { margin: 0 }
 h1, h2, h3 { font-family: var(--font-heading); letter-spacing: -0.01em }
 

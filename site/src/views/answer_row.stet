@@ -5,6 +5,7 @@ import ../rules/choice { Choice }
 import ../rules/estimate { Estimate }
 import ../rules/summary { Row }
 import ../survey
+import ./steady
 
 // A share that `is_fixed` was set by the weighting and not estimated, so it has no margin.
 pub view AnswerRow(row: Row, is_fixed: Bool) {
@@ -13,7 +14,7 @@ pub view AnswerRow(row: Row, is_fixed: Bool) {
       class="plain answer"
       id="answer-{answer.name}"
       aria-pressed={survey.cut.answers.has(answer)}
-      on.click={survey.toggle(answer)}
+      on.click={steady.toggle(answer)}
     >
       <Reading row={row} is_fixed={is_fixed}/>
     </button>

@@ -60,6 +60,20 @@ test "at the foot of the page, an answer that's let go is still under the pointe
   }
 }
 
+test "at the top of the page, an answer is held by blank space, which goes with its cut" {
+  set_time_limit(120s)
+  tab = open_tab("/")
+  tab.resize(1_400, 1_500)
+  usual = tab.bounding_box(css("#question-age")).y
+  tab.visit("/?cut=from_30.would_buy.very_hard")
+  place = middle(tab, :very_hard)
+  tab.click(row(:very_hard))
+  expect middle(tab, :very_hard).is_near(place, 2.0)
+  expect tab.bounding_box(css("#question-age")).y > usual + 2.0
+  tab.click("Show everyone")
+  expect tab.bounding_box(css("#question-age")).y == usual
+}
+
 // One answer from each card that has any in view, clear of the pinned bar.
 fn answers_in_view(tab: BrowserTab, height: Int) -> List<Answer> {
   bar = tab.bounding_box(css(".pinned"))
