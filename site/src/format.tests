@@ -1,4 +1,6 @@
+import csv
 import test_tabs { css, open_tab }
+import ./by_hand { percent_by_hand, points_by_hand }
 import ./reading { in_cell, on_card, on_row }
 
 test "a card and a table round an exact half up" with test_tabs {
@@ -33,4 +35,48 @@ test "the tables' download rounds an exact half up" with test_tabs {
     tab.downloads()[0].text().lines().first_where(it => it.contains("Sweets,One change,Better"))
   expect line?.trim()
     == "Snacks,Sweets,One change,Better seats,B,28.8,10.7,23,80,80,3,0,,Visits: Most months,Raw,95"
+}
+
+test "every share of up to 400 people is written as long division gives it" {
+  for whole in 1..=400 {
+    for part in 0..=whole {
+      share = F64(part) / F64(whole)
+      expect percent(share) == percent_by_hand(part, whole)
+      expect points(share) == points_by_hand(part, whole, 1)
+    }
+  }
+}
+
+fn number(text: Str) -> Int { text.replace(",", "").to_int() else panic("it's a count") }
+
+// Raw shares can be checked from the counts beside them, and these cuts have many exact halves.
+const cuts_with_halves: List<Text> = ["rarely", "monthly", "from_30.valleys", "from_60.excellent"]
+
+test "every raw share on a card and under Figures follows from its counts" with test_tabs {
+  set_time_limit(120s)
+  tab = open_tab("/?weights=off&cut={each(cuts_with_halves)}")
+  for question in Question.all {
+    base = number(on_card(tab, question, ".base strong")[0].words().list()[1])
+    counts = on_card(tab, question, ".count").map(number)
+    expect on_card(tab, question, ".share") == counts.map(count => percent_by_hand(count, base))
+    if base == 0 { continue }
+    tab.click("Figures for {question.topic}")
+    expect tab.texts(css("dialog tbody tr > :nth-child(3)"))
+      == counts.map(count => "{points_by_hand(count, base, 1)}%")
+    tab.press("escape")
+  }
+}
+
+test "every raw share in Tables and its download follows from its counts" with test_tabs {
+  set_time_limit(120s)
+  tab = open_tab("/?section=tables&columns=wish&weights=off&cut={each(cuts_with_halves)}")
+  tab.click("Download tables")
+  lines = csv.rows(tab.downloads()[0].text(), ',')
+  shown = tab.texts(css("td .share"))
+  expect shown.size == lines.size - 1
+  for index, line in lines[1..] {
+    (count, base) = (number(line[7]), number(line[8]))
+    expect shown[index] == percent_by_hand(count, base)
+    if base > 0 { expect line[5] == points_by_hand(count, base, 1) }
+  }
 }

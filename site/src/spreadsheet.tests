@@ -1,4 +1,5 @@
 import test_tabs { BrowserTab, css, open_tab }
+import ./by_hand { percent_by_hand }
 import ./reading { on_card }
 
 fn download(tab: BrowserTab, button: Str) -> List<List<Text>> {
@@ -6,8 +7,8 @@ fn download(tab: BrowserTab, button: Str) -> List<List<Text>> {
   csv.rows(tab.downloads()[0].text(), ',')
 }
 
-fn total_weight(rows: [List<Text>]) -> F64 {
-  rows.sum(row => row[1].to_float() else panic("a weight is a number"))
+fn total_weight(rows: [List<Text>]) -> Int {
+  rows.sum(row => row[1].replace(".", "").to_int() else panic("a weight is a number"))
 }
 
 test "every card's shares and counts can be worked out again from the download" with test_tabs {
@@ -24,7 +25,7 @@ test "every card's shares and counts can be worked out again from the download" 
 
     expect on_card(tab, question, ".count") == parts.map(part => "{part.size}")
     expect on_card(tab, question, ".share")
-      == parts.map(part => format.percent(total_weight(part) / total_weight(base)))
+      == parts.map(part => percent_by_hand(total_weight(part), total_weight(base)))
   }
 }
 

@@ -2,7 +2,7 @@
 // of the whole sample, and work out from the ticks alone what each cut ought to show.
 import csv
 import test_tabs { BrowserTab, css, open_tab }
-import ./format
+import ./by_hand { percent_by_hand }
 import ./reading { on_card, pick }
 import ./rules/person { Person }
 
@@ -106,6 +106,10 @@ fn share_of(base: [Person], answers: [Answer]) -> F64 {
   F64(ticking_any(base, answers).sum(form => form.weight)) / F64(base.sum(form => form.weight))
 }
 
+fn percent_of(base: [Person], answers: [Answer]) -> Text {
+  percent_by_hand(ticking_any(base, answers).sum(it => it.weight), base.sum(it => it.weight))
+}
+
 fn effective(base: [Person]) -> Int {
   if base.is_empty() { return 0 }
   base.sum(form => form.weight).pow(2) / base.sum(form => form.weight * form.weight)
@@ -159,12 +163,13 @@ test "every card shows its cut's counts and bases, and shares from the whole sam
       expect on_card(tab, question, ".count")
         == listed.map(it => ticking_any(ours, it).size.with_commas())
       expect on_card(tab, question, ".share")
-        == listed.map(it => format.percent(share_of(ours, it)))
+        == listed.map(it => percent_of(ours, it))
       for index, mark in on_card(tab, question, ".mark") {
         if mark.is_empty() { continue }
         (share, against) = (share_of(ours, listed[index]), share_of(theirs, listed[index]))
         expect effective(ours) >= 30 and effective(theirs) >= 30
-        expect mark == "{if share > against { "▲" } else { "▼" }} vs {format.percent(against)}"
+        arrow = if share > against { "▲" } else { "▼" }
+        expect mark == "{arrow} vs {percent_of(theirs, listed[index])}"
         marks_seen += 1
       }
     }
