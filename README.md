@@ -143,6 +143,9 @@ in site/src/survey.tests work out their own, for every card, from the ticks and 
 - When a group has nobody left to compare it with, nothing is marked, and that's the reason given,
   even if the group is also too small. The page says "That's everyone", or calls a share "fixed",
   only when the people shown are all 1,200.
+- A share is rounded once, from its exact fraction, and an exact half goes up, to however many
+  decimals it's shown. Among whole percentages, a share under 0.5% is "<1%" unless it's nobody, and
+  one of 99.5% or more is ">99%" unless it's everybody.
 - "Always shown" means that each of the group's shares has its count beside it. For everyone else, a
   card gives the base, and the count behind a "vs 33%" is only under **Figures**.
 - "Too small" is an effective sample under 30 on either side, and each card is judged on its own

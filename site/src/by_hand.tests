@@ -23,5 +23,6 @@ pub fn percent_by_hand(part: Int, whole: Int) -> Text {
 }
 
 expect [0, 1, 2].map(places => points_by_hand(23, 160, places)) == ["14", "14.4", "14.38"]
+
 expect [0, 1, 2, 397, 398, 400].map(part => percent_by_hand(part, 400))
   == ["0%", "<1%", "1%", "99%", ">99%", "100%"]

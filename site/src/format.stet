@@ -1,31 +1,43 @@
 // How figures are written on the page.
 import ./rules/cut { Cut, Headcount }
-import ./rules/estimate { Estimate, Verdict }
+import ./rules/estimate { Estimate, Proportion, Verdict }
 import ./rules/person { Person, in_people }
 import ./rules/questionnaire { Answer, Question }
+import ./rules/share { Share }
 
 // Only nobody is 0%, and only everybody is 100%.
-pub fn percent(share: F64) -> Text {
-  if 0.0 < share < 0.005 { return "<1%" }
-  if 0.995 <= share < 1.0 { return ">99%" }
-  "{(share * 100.0).round().to_fixed(0)}%"
+pub fn percent(share: Share) -> Text {
+  match share.rounded(100) {
+    0 if share.part > 0 => "<1%"
+    100 if share.part < share.whole => ">99%"
+    nearest => "{nearest}%"
+  }
 }
 
-pub fn fine_percent(share: F64?) -> Text {
+pub fn fine_percent(share: Share?) -> Text {
   known = share else return "–"
   "{points(known)}%"
 }
 
-pub fn range(found: Estimate?) -> Text {
-  known = found else return "–"
-  "{points(known.low)}–{fine_percent(known.high)}"
+pub fn points(share: Share, places: Int = 1) -> Text {
+  require 1 <= places <= 2
+
+  scale = 10.pow(places)
+  nearest = share.rounded(100 * scale)
+  "{nearest / scale}.{(nearest % scale).zero_pad(places)}"
 }
 
-pub fn points(share: F64) -> Text { (share * 100.0).to_fixed(1) }
+// A margin or an end of an interval comes from a square root, so it has no exact fraction.
+pub fn margin_points(amount: F64) -> Text { (amount * 100.0).to_fixed(1) }
 
-pub fn margin(share: F64) -> Text { "±{points(share)}" }
+pub fn range(found: Estimate?) -> Text {
+  known = found else return "–"
+  "{margin_points(known.low)}–{margin_points(known.high)}%"
+}
 
-pub fn share_of(found: Estimate?) -> Text { found.map(it => percent(it.share)) else "–" }
+pub fn margin(amount: F64) -> Text { "±{margin_points(amount)}" }
+
+pub fn share_of(found: Proportion) -> Text { found.share().map(percent) else "–" }
 
 pub fn margin_of(found: Estimate?, is_fixed: Bool) -> Text {
   if is_fixed { return "fixed" }
@@ -85,7 +97,7 @@ pub fn letter(answer: Answer) -> Text {
 
 pub fn letters(answers: [Answer]) -> Text { answers.map(letter).join("") }
 
-expect [0.0, 0.004, 0.005, 0.125, 0.996, 1.0].map(percent)
+expect [0, 4, 5, 125, 996, 1_000].map(part => percent(Share { part, whole: 1_000 }))
   == ["0%", "<1%", "1%", "13%", ">99%", "100%"]
 
 expect margin(0.0349) == "±3.5"

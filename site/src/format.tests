@@ -40,9 +40,11 @@ test "the tables' download rounds an exact half up" with test_tabs {
 test "every share of up to 400 people is written as long division gives it" {
   for whole in 1..=400 {
     for part in 0..=whole {
-      share = F64(part) / F64(whole)
+      share = Share { part, whole }
       expect percent(share) == percent_by_hand(part, whole)
-      expect points(share) == points_by_hand(part, whole, 1)
+      for places in 1..=2 {
+        expect points(share, places: places) == points_by_hand(part, whole, places)
+      }
     }
   }
 }

@@ -87,8 +87,8 @@ fn numbers_in_row(
   (response, proportion) = (figures.response, figures.rows[row])
   found = proportion.estimate(confidence)
   [
-    found.map(it => format.points(it.share)) else "",
-    if is_fixed { "fixed" } else { found.map(it => format.points(it.margin())) else "" },
+    proportion.share().map(it => format.points(it)) else "",
+    if is_fixed { "fixed" } else { found.map(it => format.margin_points(it.margin())) else "" },
     "{proportion.part.count}",
     "{response.base.count}",
     "{response.base.effective_count()}",

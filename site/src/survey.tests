@@ -162,8 +162,7 @@ test "every card shows its cut's counts and bases, and shares from the whole sam
       expect on_card(tab, question, ".warning") == warnings(ours, theirs)
       expect on_card(tab, question, ".count")
         == listed.map(it => ticking_any(ours, it).size.with_commas())
-      expect on_card(tab, question, ".share")
-        == listed.map(it => percent_of(ours, it))
+      expect on_card(tab, question, ".share") == listed.map(it => percent_of(ours, it))
       for index, mark in on_card(tab, question, ".mark") {
         if mark.is_empty() { continue }
         (share, against) = (share_of(ours, listed[index]), share_of(theirs, listed[index]))

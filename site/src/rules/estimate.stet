@@ -1,4 +1,5 @@
 // Shares with their margins of error, and whether two of them clearly differ.
+import ./share { Share }
 import ./tally { Tally }
 
 // The usual rule of thumb for the smallest sample on which a difference is worth testing.
@@ -37,9 +38,9 @@ pub data Proportion { part: Tally, base: Tally }
 
 pub fn Proportion.estimate(self, confidence: Confidence) -> Estimate? {
   claim (result is none) == (@base.count == 0)
-  claim if result is some(found) { identical(some(found.share), @share()) }
+  claim if result is some(found) { identical(some(found.share), @share()?.to_float()) }
 
-  interval(try @share(), @effective_size(), confidence)
+  interval((try @share()).to_float(), @effective_size(), confidence)
 }
 
 // How many people of equal weight would give this share as precisely. Kish's size for the base
@@ -55,25 +56,20 @@ fn Proportion.effective_size(self) -> F64 {
   min(@base.effective_size(), F64(@base.weight) * F64(@base.weight) / spread)
 }
 
-// The share is the part out of the whole, apart from rounding.
-spec fn is_fraction(share: F64, part: F64, whole: F64) -> Bool {
-  (share * whole - part).abs() <= part * 1e-12 + 1e-12
-}
-
-pub fn Proportion.share(self) -> F64? {
+pub fn Proportion.share(self) -> Share? {
   claim (result is none) == (@base.count == 0)
-  claim if result is some(share) { is_fraction(share, F64(@part.weight), F64(@base.weight)) }
+  claim if result is some(share) { share.part == @part.weight and share.whole == @base.weight }
 
   if @base.count == 0 { return none }
-  F64(@part.weight) / F64(@base.weight)
+  Share { part: @part.weight, whole: @base.weight }
 }
 
-pub fn Proportion.unweighted_share(self) -> F64? {
+pub fn Proportion.unweighted_share(self) -> Share? {
   claim (result is none) == (@base.count == 0)
-  claim if result is some(share) { is_fraction(share, F64(@part.count), F64(@base.count)) }
+  claim if result is some(share) { share.part == @part.count and share.whole == @base.count }
 
   if @base.count == 0 { return none }
-  F64(@part.count) / F64(@base.count)
+  Share { part: @part.count, whole: @base.count }
 }
 
 pub table Verdict | is_marked: Bool | label: Str {

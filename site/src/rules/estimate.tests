@@ -36,7 +36,7 @@ test "uneven weights widen the margin to that of the effective sample" {
   // These 100 people have an effective size of 160² / (80 + 20 × 16) = 64.
   uneven = buyers_among(alike(80, [:would_buy]) + alike(20, [:might_buy], weight: 40_000))
   expect uneven.estimate(:usual) == out_of(32, 64).estimate(:usual)
-  expect uneven.unweighted_share() == 0.8
+  expect uneven.unweighted_share()?.to_float() == 0.8
 }
 
 test "a gap is marked only once it is beyond chance" {

@@ -2,14 +2,15 @@
 import ./cut { Cut, Headcount }
 import ./estimate { is_large_enough, points_the_right_way }
 import ./questionnaire { Answer }
+import ./share { Share }
 import ./summary { Row, Summary }
 import ./tally { Tally }
 import ./targets { weighting_questions }
 
 // A row from one of the cards, with its share and the other share that it stands out from.
-pub data Finding { answer: Answer, row: Row, share: F64, against: F64 }
+pub data Finding { answer: Answer, row: Row, share: Share, against: Share }
 
-fn Finding.gap(self) -> F64 { (@share - @against).abs() }
+fn Finding.gap(self) -> F64 { (@share.to_float() - @against.to_float()).abs() }
 
 // The widest gaps between a group and everyone else, among those that are marked.
 pub fn differences(summaries: [Summary], cut: Cut) -> List<Finding> {
@@ -116,7 +117,7 @@ pub fn shifts(summaries: [Summary]) -> List<Finding> {
 }
 
 // Both lists are of single answers, so a combined row is never a finding.
-fn finding(row: Row, against: F64) -> Finding? {
+fn finding(row: Row, against: Share) -> Finding? {
   :single(answer) = row.choice else return none
   Finding { answer, row, share: try row.group.share(), against }
 }

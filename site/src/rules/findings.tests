@@ -8,7 +8,7 @@ fn summarize_all(people: [Person], cut: Cut) -> List<Summary> {
 }
 
 fn figures(findings: [Finding]) -> List<(Answer, F64, F64)> {
-  findings.map(found => (found.answer, found.share, found.against))
+  findings.map(found => (found.answer, found.share.to_float(), found.against.to_float()))
 }
 
 fn differences_for(answers: List<Answer>, people: [Person]) -> List<(Answer, F64, F64)> {

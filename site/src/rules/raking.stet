@@ -2,6 +2,7 @@
 // fixing one disturbs the other a little less each time.
 import ./person { Person, Weight, unit_weight }
 import ./questionnaire { Answer, Question }
+import ./share { Share }
 import ./tally { tally }
 import ./targets { Target, Targets, weighting_questions }
 
@@ -33,8 +34,11 @@ spec fn weighs_alike(people: [Person]) -> Bool {
   }
 }
 
-pub fn weighted_share(people: [Person], answer: Answer) -> F64 {
-  F64(tally(people, person => person.chose(answer)).weight) / F64(tally(people, _ => true).weight)
+pub fn weighted_share(people: [Person], answer: Answer) -> Share {
+  Share {
+    part: tally(people, person => person.chose(answer)).weight,
+    whole: tally(people, _ => true).weight,
+  }
 }
 
 // The share is within a hundredth of a percentage point of its target.

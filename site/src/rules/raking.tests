@@ -24,10 +24,10 @@ test "when age and region are unrelated, one step for each is enough" {
 test "matching the regions disturbs the ages, so raking goes on until both match" {
   people = grid((age, region) => if age == :from_60 and region == :coast { 30 } else { 2 })
   raking = rake(people, customer_records) else panic("it can be raked")
-  expect weighted_share(raking.steps[0].people, :from_60).is_near(0.19, 0.0001)
-  expect not weighted_share(raking.steps[1].people, :from_60).is_near(0.19, 0.01)
-  expect weighted_share(raking.people, :from_60).is_near(0.19, 0.0001)
-  expect weighted_share(raking.people, :coast).is_near(0.20, 0.0001)
+  expect weighted_share(raking.steps[0].people, :from_60).to_float().is_near(0.19, 0.0001)
+  expect not weighted_share(raking.steps[1].people, :from_60).to_float().is_near(0.19, 0.01)
+  expect weighted_share(raking.people, :from_60).to_float().is_near(0.19, 0.0001)
+  expect weighted_share(raking.people, :coast).to_float().is_near(0.20, 0.0001)
 }
 
 test "no weights can stand in for a region that nobody answered from" {

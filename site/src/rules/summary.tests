@@ -91,13 +91,13 @@ test "a combined row has the base of the rows above it, and leaves out a stray t
     + alike(8, [:by_app])
     + alike(16, [:by_phone, :very_easy])
   found = last_row(people, :app, [:very_easy, :fairly_easy]).group
-  expect (found.part.count, found.base.count, found.share()) == (3, 5, 0.75)
+  expect (found.part.count, found.base.count, found.share()?.to_float()) == (3, 5, 0.75)
 }
 
 test "someone who gave two of the clicked answers is in the combined row once" {
   people = alike(2, [:action, :comedy]) + alike(1, [:action]) + alike(1, [:drama])
   found = last_row(people, :films, [:action, :comedy]).group
-  expect (found.part.count, found.share()) == (3, 0.75)
+  expect (found.part.count, found.share()?.to_float()) == (3, 0.75)
 }
 
 test "a combined row has its own test, whatever the marks above it" {

@@ -30,12 +30,12 @@ view Reading(row: Row, is_fixed: Bool) {
 
   <span class="label">{row.choice.label()}</span>
   <span class="mark verdict-{row.verdict.name}">
-    if row.verdict.is_marked and others is some(theirs) {
+    if row.verdict.is_marked and row.others.share() is some(theirs) {
       <span role="img" aria-label={row.verdict.label}>{format.arrow(row.verdict)}</span>
-      " vs {format.percent(theirs.share)}"
+      " vs {format.percent(theirs)}"
     }
   </span>
-  <span class="share">{format.share_of(found)}</span>
+  <span class="share">{format.share_of(row.group)}</span>
   <span class="margin">{format.margin_of(found, is_fixed)}</span>
   <span class="count">{row.group.part.count.with_commas()}</span>
   <span class="sr-only">

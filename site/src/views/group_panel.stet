@@ -1,6 +1,7 @@
 // Who is in the cut, and how much they count for.
 import ../format
 import ../rules/estimate { margin_at_half }
+import ../rules/share { Share }
 import ../survey
 import ./crowd { Crowd }
 
@@ -12,11 +13,11 @@ pub view GroupPanel() {
     <dl>
       <div>
         <dt class="note">"of the replies"</dt>
-        <dd>{format.percent(F64(group.count) / F64(everyone.count))}</dd>
+        <dd>{format.percent(Share { part: group.count, whole: everyone.count })}</dd>
       </div>
       <div>
         <dt class="note">"of the weight"</dt>
-        <dd>{format.percent(F64(group.weight) / F64(everyone.weight))}</dd>
+        <dd>{format.percent(Share { part: group.weight, whole: everyone.weight })}</dd>
       </div>
       <div>
         <dt class="note">"margin at 50%"</dt>

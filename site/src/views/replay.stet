@@ -92,13 +92,13 @@ view Balance(people: [Person], target: Target) {
       <span class="note">{format.people(people.count(person => person.chose(target.answer)))}</span>
     </span>
     <span class="reading">
-      <strong>"{(share * 100.0).to_fixed(2)}%"</strong>
+      <strong>"{format.points(share, places: 2)}%"</strong>
       <span class="note">
         if matches { " ✓ matches" } else { " target {target.percent}%" }
       </span>
     </span>
     <span class="track">
-      <span class="bar" style.width="{(share * 100.0).round_to(2)}%"></span>
+      <span class="bar" style.width="{(share.to_float() * 100.0).round_to(2)}%"></span>
       <span class="goal" style.left="{target.percent}%"></span>
     </span>
   </div>

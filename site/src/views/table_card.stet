@@ -111,7 +111,7 @@ view Cell(question: Question, figures: Figures, row: Int, mark: Mark?) {
   is_fixed = survey.is_fixed(question, figures.response)
 
   <td class.shaded={mark?.verdict == :too_few}>
-    <span class="share">{format.share_of(found)}</span>
+    <span class="share">{format.share_of(figures.rows[row])}</span>
     <span class="margin">" {format.margin_of(found, is_fixed)} "</span>
     if mark is some(made) and made.verdict.is_marked { <CellMark mark={made}/> }
     <span class="count">{format.people(figures.rows[row].part.count)}</span>
