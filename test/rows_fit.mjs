@@ -4,22 +4,31 @@ import { checkSite } from "./support/chromium.mjs"
 
 // Runs in the page. It measures the text itself, which can spill out of its element's box.
 function findFaults() {
-  const faults = []
   const overlap = (a, b) => Math.min(a.right, b.right) - Math.max(a.left, b.left) > 0.5
-    && Math.min(a.bottom, b.bottom) - Math.max(a.top, b.top) > 0.5
+    && Math.min(a.bottom, b.bottom) - Math.max(a.top, b.top) > 2
 
-  for (const row of document.querySelectorAll(".answer")) {
-    const edges = row.getBoundingClientRect()
-    const parts = [...row.querySelectorAll(".label, .mark, .share, .margin, .count, .track")].map(part => {
+  function partsOf(row) {
+    const parts = [...row.querySelectorAll(".track")]
+      .map(track => ({ name: "its bar", element: track, boxes: [...track.getClientRects()] }))
+    const texts = document.createTreeWalker(row, NodeFilter.SHOW_TEXT)
+    for (let text; text = texts.nextNode();) {
+      if (!text.data.trim() || text.parentElement.closest(".sr-only")) continue
       const range = new Range()
-      range.selectNodeContents(part)
-      const boxes = [...(part.matches(".track") ? part : range).getClientRects()]
-      return { part, name: `${row.id}: "${part.textContent || part.className}"`, boxes }
-    })
-    for (const [index, { part, name, boxes }] of parts.entries()) {
-      const isOutside = boxes.some(box => box.left < edges.left || box.right > edges.right)
-      const isClipped = getComputedStyle(part).overflow !== "visible"
-      if (isOutside || isClipped || (part.textContent && boxes.length === 0)) faults.push(`${name} is cut short`)
+      range.selectNode(text)
+      parts.push({ name: `"${text.data}"`, element: text.parentElement, boxes: [...range.getClientRects()] })
+    }
+
+    return parts
+  }
+
+  const faults = []
+  for (const row of document.querySelectorAll(".answer, .finding, .balance, .crosstab tbody tr")) {
+    const edges = row.getBoundingClientRect(), parts = partsOf(row)
+    for (const [index, { name, element, boxes }] of parts.entries()) {
+      const isOutside = boxes.some(box => box.left < edges.left - 0.5 || box.right > edges.right + 0.5)
+      const isClipped = getComputedStyle(element).overflow !== "visible"
+        && element.scrollWidth > element.clientWidth
+      if (isOutside || isClipped || boxes.length === 0) faults.push(`${name} is cut short`)
       for (const other of parts.slice(index + 1)) {
         if (boxes.some(a => other.boxes.some(b => overlap(a, b)))) faults.push(`${name} covers ${other.name}`)
       }
@@ -31,15 +40,39 @@ function findFaults() {
   return faults
 }
 
+// Between them, these have many marks, the widest figures and the longest combined labels.
+const addresses = [
+  "/",
+  "/?cut=from_60",
+  "/?cut=too_few_visits.too_dear.no_subscriptions.streaming",
+  "/?cut=from_60.action.comedy.horror.family.documentary.under_25k.from_25k.from_50k.from_80k",
+  "/?cut=under_30.islands&targets=97.1.1.1.1.1.1.1.96&confidence=99",
+  "/?section=tables&cut=under_25k.from_25k",
+  "/?section=weighting",
+]
+
+// Besides phones, these have cards that have only just been given another column.
+const widths = [320, 340, 360, 390, 420, 480, 540, 730, 900, 1_120, 1_400]
+
 await checkSite(async tab => {
   const faults = []
-  for (const width of [320, 390]) {
-    for (const textSize of [16, 20]) {
-      await tab.visit("/?cut=from_60", { width, textSize })
-      const found = await tab.run(findFaults)
-      const row = await tab.run(() => document.querySelector("#answer-documentary").innerText)
-      if (!/Documentary\s+▲ vs 14%\s+34%\s+±4\.4\s+175\s/.test(row)) found.push(`a row reads ${row}`)
-      faults.push(...found.map(fault => `${width} pixels, text at ${textSize}: ${fault}`))
+  for (const textSize of [16, 20]) {
+    // A touch screen gets larger text.
+    for (const touch of [false, true]) {
+      for (const address of addresses) {
+        await tab.visit(address, { width: widths[0], textSize, touch })
+        for (const width of widths) {
+          await tab.resize({ width, touch })
+          const where = `${address}, ${width} pixels, text at ${textSize}${touch ? ", touch" : ""}`
+          faults.push(...(await tab.run(findFaults)).map(fault => `${where}: ${fault}`))
+        }
+      }
+
+      for (const width of [320, 390]) {
+        await tab.visit("/?cut=from_60", { width, textSize, touch })
+        const row = await tab.run(() => document.querySelector("#answer-documentary").innerText)
+        if (!/^Documentary\s+▲ vs 14%\s+34%\s+±4\.4\s+175\s/.test(row)) faults.push(`A row reads ${row}`)
+      }
     }
   }
 

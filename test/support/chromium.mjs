@@ -45,12 +45,16 @@ function tabAt(origin, send) {
     return result.value
   }
 
-  async function visit(address, { width, height = 800, textSize = 16, touch = false, media = {} }) {
+  function resize({ width, height = 800, touch = false }) {
+    return send("Emulation.setDeviceMetricsOverride", { width, height, deviceScaleFactor: 1, mobile: touch })
+  }
+
+  async function visit(address, { width, height, textSize = 16, touch = false, media = {} }) {
     const features = Object.entries({ "prefers-reduced-motion": "reduce", ...media })
       .map(([name, value]) => ({ name, value }))
     await send("Emulation.setEmulatedMedia", { features })
     await send("Emulation.setTouchEmulationEnabled", { enabled: touch })
-    await send("Emulation.setDeviceMetricsOverride", { width, height, deviceScaleFactor: 1, mobile: touch })
+    await resize({ width, height, touch })
     await send("Page.setFontSizes", { fontSizes: { standard: textSize } })
     await send("Page.navigate", { url: origin + address })
     await run(async () => {
@@ -59,7 +63,7 @@ function tabAt(origin, send) {
     })
   }
 
-  return { send, run, visit }
+  return { send, run, resize, visit }
 }
 
 // `check` is given a tab, and returns a line for each fault that it finds. Any fails the script.
