@@ -146,6 +146,9 @@ in site/src/survey.tests work out their own, for every card, from the ticks and 
 - A share is rounded once, from its exact fraction, and an exact half goes up, to however many
   decimals it's shown. Among whole percentages, a share under 0.5% is "<1%" unless it's nobody, and
   one of 99.5% or more is ">99%" unless it's everybody.
+- From 320 pixels wide, with the browser's text size at 16 or 20, no part of an answer's row covers
+  another or is cut short, and the page doesn't scroll sideways. Figures that don't fit beside their
+  label go on the next line.
 - "Always shown" means that each of the group's shares has its count beside it. For everyone else, a
   card gives the base, and the count behind a "vs 33%" is only under **Figures**.
 - "Too small" is an effective sample under 30 on either side, and each card is judged on its own

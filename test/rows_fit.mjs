@@ -8,11 +8,12 @@ function findFaults() {
     && Math.min(a.bottom, b.bottom) - Math.max(a.top, b.top) > 2
 
   function partsOf(row) {
-    const parts = [...row.querySelectorAll(".track")]
-      .map(track => ({ name: "its bar", element: track, boxes: [...track.getClientRects()] }))
+    const parts = [...row.querySelectorAll(".track, .segmented, header svg")]
+      .map(element => ({ name: `the ${element.getAttribute("class")}`, element, boxes: [...element.getClientRects()] }))
     const texts = document.createTreeWalker(row, NodeFilter.SHOW_TEXT)
     for (let text; text = texts.nextNode();) {
-      if (!text.data.trim() || text.parentElement.closest(".sr-only")) continue
+      // The chips have a strip of their own to scroll in.
+      if (!text.data.trim() || text.parentElement.closest(".sr-only, option, .segmented, .chips")) continue
       const range = new Range()
       range.selectNode(text)
       parts.push({ name: `"${text.data}"`, element: text.parentElement, boxes: [...range.getClientRects()] })
@@ -22,8 +23,13 @@ function findFaults() {
   }
 
   const faults = []
-  for (const row of document.querySelectorAll(".answer, .finding, .balance, .crosstab tbody tr")) {
+  const rows = ".answer, .finding, .balance, .crosstab tbody tr, .cut-bar, .entries, .question header"
+  for (const row of document.querySelectorAll(rows)) {
     const edges = row.getBoundingClientRect(), parts = partsOf(row)
+    if (row.matches(".finding") && edges.right > row.parentElement.getBoundingClientRect().right - 8) {
+      faults.push(`"${row.textContent}" runs out of its panel`)
+    }
+
     for (const [index, { name, element, boxes }] of parts.entries()) {
       const isOutside = boxes.some(box => box.left < edges.left - 0.5 || box.right > edges.right + 0.5)
       const isClipped = getComputedStyle(element).overflow !== "visible"

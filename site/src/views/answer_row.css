@@ -1,9 +1,11 @@
+/* A label is never narrower than its longest word, and what doesn't fit beside it goes below. */
 .answer {
   position: relative;
-  display: grid;
-  grid-template-columns: minmax(0, 1fr) auto var(--figure-columns);
+  display: flex;
+  flex-wrap: wrap;
   gap: 0.2rem 0;
   align-items: baseline;
+  justify-content: end;
   width: 100%;
   padding: 0.3rem 0.5rem 0.45rem;
   border-radius: 8px;
@@ -11,14 +13,16 @@
   text-align: end;
 }
 
-.label { text-align: start }
+.label { flex: 1; text-align: start }
 .mark { font-size: 0.78rem; font-weight: 600; white-space: nowrap }
+.mark:not(:empty) { margin-inline-start: 0.25rem }
+.numbers { display: grid; grid-template-columns: var(--figure-columns); align-items: baseline }
 .share { font-weight: 700 }
 .margin, .count { color: var(--muted-foreground); font-size: 0.8rem }
 
 .track {
   position: relative;
-  grid-column: 1 / -1;
+  width: 100%;
   height: 11px;
   border-radius: 3px;
   background: var(--track);
@@ -59,8 +63,7 @@ button.answer:hover { background: var(--muted) }
 
 /* Beside a mark, a long label would have less room than one of its words. */
 @media (width < 26rem) {
-  .combined .label { grid-column: 1 / -1 }
-  .combined .mark { grid-column: 2 }
+  .combined .label { flex-basis: 100% }
 }
 
 .legend {

@@ -35,9 +35,11 @@ view Reading(row: Row, is_fixed: Bool) {
       " vs {format.percent(theirs)}"
     }
   </span>
-  <span class="share">{format.share_of(row.group)}</span>
-  <span class="margin">{format.margin_of(found, is_fixed)}</span>
-  <span class="count">{row.group.part.count.with_commas()}</span>
+  <span class="numbers">
+    <span class="share">{format.share_of(row.group)}</span>
+    <span class="margin">{format.margin_of(found, is_fixed)}</span>
+    <span class="count">{row.group.part.count.with_commas()}</span>
+  </span>
   <span class="sr-only">
     if row.group.part.count == 1 { " person" } else { " people" }
   </span>

@@ -47,3 +47,8 @@ select { width: auto }
   .chips { grid-column-end: 3 }
   .cut-bar { grid-template-columns: minmax(0, 1fr) auto 4.9rem }
 }
+
+/* With larger text, the switch would otherwise cover the count. */
+@media (width < 18rem) {
+  .segmented button { padding-inline: 0.35rem; font-size: 0.8rem }
+}

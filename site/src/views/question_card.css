@@ -6,6 +6,7 @@
 }
 
 header { position: relative; display: grid; gap: 0.2rem }
+header .eyebrow { padding-inline-end: 5rem }
 header button { position: absolute; top: -0.45rem; right: -0.5rem; color: var(--muted-foreground) }
 
 .column-names {

@@ -1,10 +1,10 @@
-.replay { --crowd-size: 19rem; display: grid; gap: 1.25rem }
+.replay { --crowd-size: 19rem; display: grid; grid-template-columns: minmax(0, 1fr); gap: 1.25rem }
 
 header { display: flex; flex-wrap: wrap; gap: 0.75rem 2rem; align-items: center }
 header > :first-child { flex: 3 1 28rem }
 .narration { margin-top: 0.25rem; color: var(--muted-foreground) }
 
-.controls { display: flex; flex: 1 1 16rem; gap: 1rem; align-items: center }
+.controls { display: flex; flex: 1 1 16rem; gap: 1rem; align-items: center; min-width: 0 }
 .controls input { flex: 1; min-width: 0 }
 .controls button { width: 6.5rem }
 
