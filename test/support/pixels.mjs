@@ -50,7 +50,7 @@ export async function missingShapes(tab, selector) {
   const setHidden = isHidden => tab.run((selector, isHidden) => {
     const shapes = [...document.querySelectorAll(selector)]
     for (const shape of shapes) shape.style.opacity = isHidden ? "0" : ""
-    return shapes.map(shape => shape.getBoundingClientRect().toJSON())
+    return shapes.map(shape => shape.getBoundingClientRect().toJSON()).filter(box => box.bottom < innerHeight)
   }, selector, isHidden)
 
   // The box has a margin for the shape's outline.
