@@ -149,6 +149,9 @@ in site/src/survey.tests work out their own, for every card, from the ticks and 
 - From 320 pixels wide, with the browser's text size at 16 or 20, no part of an answer's row covers
   another or is cut short, and the page doesn't scroll sideways. Figures that don't fit beside their
   label go on the next line.
+- In light and dark forced colors, text, bars and keys all show, and a clicked answer is filled with
+  the system's highlight. The dots keep their own colors. Tables' untested columns lose their
+  hatching, but still say "Not tested".
 - "Always shown" means that each of the group's shares has its count beside it. For everyone else, a
   card gives the base, and the count behind a "vs 33%" is only under **Figures**.
 - "Too small" is an effective sample under 30 on either side, and each card is judged on its own

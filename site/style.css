@@ -51,3 +51,17 @@ h1, h2, h3 { font-family: var(--font-heading); letter-spacing: -0.01em }
 @media (prefers-reduced-motion: reduce) {
   * { transition: none !important }
 }
+
+/* Forced colors drop backgrounds. So each bar and swatch opts out, and is drawn in these. */
+@media (forced-colors: active) {
+  :root {
+    --foreground: CanvasText;
+    --card: Canvas;
+    --track: Canvas;
+    --bar: Highlight;
+    --picked: Highlight;
+  }
+
+  /* The system has a color for these, which fading would make too faint. */
+  button:disabled { opacity: 1 }
+}

@@ -77,3 +77,21 @@ button.answer:hover { background: var(--muted) }
 
 .legend li { display: flex; gap: 0.35rem; align-items: center; margin: 0 }
 .legend :is(.bar, .whisker) { width: 1.25rem; height: 8px }
+
+@media (forced-colors: active) {
+  .track, .legend span:empty { forced-color-adjust: none }
+  .track { outline: 1px solid }
+
+  /* The look leaves a pressed button's colors to the page, so all of them are set here. */
+  button.answer[aria-pressed="true"] {
+    --track: transparent;
+    --picked: HighlightText;
+    background: Highlight;
+    box-shadow: none;
+  }
+
+  .answer[aria-pressed="true"] span { color: HighlightText }
+
+  /* Its rim keeps it in sight where it crosses the bar. */
+  .whisker { filter: drop-shadow(0 1px Canvas) drop-shadow(0 -1px Canvas) drop-shadow(-1px 0 Canvas) }
+}

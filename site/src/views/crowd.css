@@ -21,3 +21,8 @@ figcaption { margin: 0; text-align: center }
   border-radius: 50%;
   background: currentColor;
 }
+
+/* The dots keep their colors, so their key has to. */
+@media (forced-colors: active) {
+  .ages i { forced-color-adjust: none; outline: 1px solid CanvasText }
+}

@@ -52,3 +52,8 @@ select { width: auto }
 @media (width < 18rem) {
   .segmented button { padding-inline: 0.35rem; font-size: 0.8rem }
 }
+
+/* The browser then draws the arrow, and the room kept for the look's would clip "95%". */
+@media (forced-colors: active) {
+  select { padding-inline-end: 0 }
+}

@@ -51,3 +51,15 @@ header button { position: absolute; top: -0.45rem; right: -0.5rem; color: var(--
 .answered { background: light-dark(#8a847b, #a39d94) }
 .skipped { background: light-dark(#e2a58c, #9c624a) }
 .not-asked { background: light-dark(#e2ddd3, #45413d) }
+
+@media (forced-colors: active) {
+  /* Figures gets a border, which would cross the heading on a touch screen. */
+  header h2 { margin-top: 0.6rem }
+
+  .shaky { --bar: repeating-linear-gradient(135deg, Highlight 0 2px, Canvas 2px 5px) }
+
+  .answered, .skipped, .not-asked { forced-color-adjust: none; box-shadow: inset 0 0 0 1px CanvasText }
+  .answered { background: CanvasText }
+  .skipped { background: repeating-linear-gradient(90deg, CanvasText 0 1px, Canvas 1px 3px) }
+  .not-asked { background: Canvas }
+}

@@ -55,3 +55,8 @@ header > :first-child { flex: 3 1 28rem }
   /* The narration's length changes at each step, and mustn't move the slider under a finger. */
   .narration { min-height: 3lh }
 }
+
+@media (forced-colors: active) {
+  .track { forced-color-adjust: none; outline: 1px solid CanvasText }
+  .goal { outline: 1px solid Canvas }
+}
