@@ -62,3 +62,36 @@ test "Figures ends with the combined row" {
   expect tab.texts(css("dialog tbody tr:last-child > *"))
     == ["Yes or Maybe", "176", "34.2%", "33.1%", "29.0–37.4%", "444", "74.2%", "▼ Clearly lower"]
 }
+
+test "when a base is empty, Figures gives the card's reason, and doesn't blame a small sample" {
+  (answers, topic, reason) = each(
+    ("would_not_buy", "Why no pass", "Nobody else was asked, so nothing is marked."),
+    ("by_app", "Using the app", "Nobody else was asked, so nothing is marked."),
+    (
+      "would_not_buy.under_25k.from_25k.from_50k.from_80k",
+      "Why no pass",
+      "Nobody else answered both this and every clicked question, so nothing is marked.",
+    ),
+    ("would_buy", "Why no pass", "None of these people were asked this."),
+  )
+  tab = open_tab("/?cut={answers}")
+  tab.click("Figures for {topic}")
+  expect not tab.has_text(css("dialog"), "Too few to compare")
+  expect tab.texts(css("dialog .warning")) == [reason]
+}
+
+test "a follow-up that nobody else was asked keeps its base under Figures" {
+  (answers, topic, base) =
+    each(("would_not_buy", "Why no pass", 535), ("by_app", "Using the app", 321))
+  tab = open_tab("/?cut={answers}")
+  tab.click("Figures for {topic}")
+  expect tab.texts(css(".bases p"))[0].contains("a base of {base},")
+}
+
+test "a base that's small but not empty is still too few to compare" {
+  tab = open_tab("/?cut=would_not_buy.islands")
+  tab.click("Figures for Why no pass")
+  expect tab.texts(css(".bases p"))[0].contains("a base of 25,")
+  expect tab.count(css("dialog td", text: "Too few to compare")) == 4
+  expect tab.count(css("dialog .warning")) == 0
+}
