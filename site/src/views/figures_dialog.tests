@@ -1,4 +1,7 @@
 import test_tabs { css, open_tab }
+import ../reading { on_card }
+import ../rules/estimate { Verdict }
+import ../rules/questionnaire { Question }
 
 with test_tabs
 
@@ -94,4 +97,32 @@ test "a base that's small but not empty is still too few to compare" {
   expect tab.texts(css(".bases p"))[0].contains("a base of 25,")
   expect tab.count(css("dialog td", text: "Too few to compare")) == 4
   expect tab.count(css("dialog .warning")) == 0
+}
+
+// These empty one base or both, in each of the ways that a click can, and some empty neither.
+const cuts_and_bases: List<Text> = [
+  "",
+  "islands",
+  "would_not_buy",
+  "by_phone",
+  "under_30.by_phone",
+  "very_easy.fairly_easy.fairly_hard.very_hard",
+  "by_app.under_25k.from_25k.from_50k.from_80k",
+  "under_30.from_30.from_45.from_60",
+]
+
+test "Figures has verdicts only if both sides have a base, and otherwise agrees with the card" {
+  set_time_limit(120s)
+  tab = open_tab("/?cut={each(cuts_and_bases)}")
+  for question in [Question.age, :doubts, :app, :income] {
+    has_both = on_card(tab, question, ".base strong") != ["Base: 0 answered"]
+      and not on_card(tab, question, ".compared").is_empty()
+    reasons = on_card(tab, question, ".warning")
+    tab.click("Figures for {question.topic}")
+    cells = tab.texts(css("dialog td"))
+    verdicts = cells.count(cell => Verdict.all.any(verdict => cell.ends_with(verdict.label)))
+    expect verdicts == if has_both { tab.count(css("dialog tbody tr")) } else { 0 }
+    expect tab.texts(css("dialog .warning")) == if has_both { [] } else { reasons }
+    tab.press("escape")
+  }
 }
