@@ -152,6 +152,8 @@ in site/src/survey.tests work out their own, for every card, from the ticks and 
 - In light and dark forced colors, text, bars and keys all show, and a clicked answer is filled with
   the system's highlight. The dots keep their own colors. Tables' untested columns lose their
   hatching, but still say "Not tested".
+- When either side's base is empty, **Figures** gives the card's reason once, and no row has a
+  verdict, so none says "Too few to compare". If the card shows all 1,200, there's no reason to give.
 - "Always shown" means that each of the group's shares has its count beside it. For everyone else, a
   card gives the base, and the count behind a "vs 33%" is only under **Figures**.
 - "Too small" is an effective sample under 30 on either side, and each card is judged on its own

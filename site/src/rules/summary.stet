@@ -33,6 +33,8 @@ pub data Summary {
   rows: List<Row>,
 }
 
+pub fn Summary.shows_everyone(self) -> Bool { @headcount.group == @headcount.total() }
+
 spec fn adds_up(total: Tally, people: [Person]) -> Bool {
   total.count == people.size
     and total.weight == people.sum(person => person.weight)

@@ -38,6 +38,7 @@ fn line(row: Row, is_fixed: Bool, confidence: Confidence) -> Line {
 
 pub view FiguresDialog(summary: Summary, is_fixed: Bool, on.close) {
   live is_alone = summary.others.people() == 0
+  live has_empty_base = summary.group.base.count == 0 or summary.others.base.count == 0
   live sides = format.sides(summary.cut, summary.headcount)
   live columns = [
     column("answer", "Answer", sortable: false),
@@ -47,7 +48,7 @@ pub view FiguresDialog(summary: Summary, is_fixed: Bool, on.close) {
     figure_column("range", "{survey.confidence.percent}% interval"),
     figure_column("other_people", "Other people", hidden: @is_alone),
     figure_column("others", "Their share", hidden: @is_alone),
-    column("verdict", "This group", sortable: false, hidden: @is_alone),
+    column("verdict", "This group", sortable: false, hidden: @has_empty_base),
   ]
   live lines = summary.rows.map(row => line(row, is_fixed, survey.confidence))
   live table = data_table.table(@lines, it => it.answer, @columns)
@@ -62,6 +63,9 @@ pub view FiguresDialog(summary: Summary, is_fixed: Bool, on.close) {
         <button on.click={on.close()}>"Close"</button>
       </div>
       if @sides is some(sides) { <p class="note sides">{sides}</p> }
+      if format.why_empty(summary, survey.people) is some(reason) {
+        <p class="warning">{reason}</p>
+      }
       <data_table.Table table={@table} label={summary.question.topic}>
         view row(index, row) {
           <data_table.TableRow

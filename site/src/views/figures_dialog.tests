@@ -126,3 +126,10 @@ test "Figures has verdicts only if both sides have a base, and otherwise agrees 
     tab.press("escape")
   }
 }
+
+test "with no cut, Figures gives no reason, even if the effective sample is small" {
+  tab = open_tab("/?targets=97.1.1.1.1.1.1.1.96")
+  expect on_card(tab, :pass, ".warning") == ["Effective sample under 30, so nothing is marked."]
+  tab.click("Figures for Monthly pass")
+  expect tab.count(css("dialog .warning")) == 0
+}

@@ -1,5 +1,6 @@
 // One question: who was asked it, what they said, and the base that the shares are taken from.
 import icons { Icon }
+import ../format
 import ../rules/estimate { is_large_enough, least_effective_count }
 import ../rules/questionnaire { Question, gate }
 import ../rules/summary { Response, Summary }
@@ -42,8 +43,6 @@ pub view QuestionCard(summary: Summary) {
   }
 }
 
-fn shows_everyone(summary: Summary) -> Bool { summary.headcount.group == summary.headcount.total() }
-
 pub view QuestionTitle(question: Question) {
   <p class="eyebrow">"Q{Int(question) + 1} · {question.topic}"</p>
   <h2>{question.wording}</h2>
@@ -75,28 +74,13 @@ view Caveats(summary: Summary) {
 
 // Why the card has no shares or no marks, if it's for want of people.
 fn shortage(summary: Summary) -> Text? {
-  (group, others) = (summary.group, summary.others)
-  if group.people() == 0 { return "Nobody is in this group." }
-  if group.not_asked == group.people() { return "None of these people were asked this." }
-  if group.base.count == 0 { return "Everyone here who was asked this skipped it." }
-  if others.base.count == 0 and not shows_everyone(summary) {
-    return "{why_nobody_else(summary)}, so nothing is marked."
-  }
-
-  if not is_large_enough(group.base) {
+  if format.why_empty(summary, survey.people) is some(reason) { return reason }
+  if not is_large_enough(summary.group.base) {
     return "Effective sample under {least_effective_count}, so nothing is marked."
   }
 
-  if shows_everyone(summary) or is_large_enough(others.base) { return none }
+  if summary.shows_everyone() or is_large_enough(summary.others.base) { return none }
   "Their effective sample is under {least_effective_count}, so nothing is marked."
-}
-
-fn why_nobody_else(summary: Summary) -> Text {
-  // This counts the whole sample, since someone who is left out may still have been asked.
-  asked = survey.people.count(person => person.was_asked(summary.question))
-  if asked == summary.group.base.count + summary.group.skipped { return "Nobody else was asked" }
-  if summary.others.people() == 0 { return "Nobody else answered every clicked question" }
-  "Nobody else answered both this and every clicked question"
 }
 
 view Base(response: Response) {
