@@ -19,7 +19,8 @@ view and Back undoes a click. There's no server. The page is written in Stet, wh
 experimental, and it has only been tried in Chromium.
 
     stet run --watch    # serves the page, and needs Node 22.15 or later
-    stet test           # runs the tests, a few of which need Chromium
+    stet test           # runs the tests, many of which need Chromium
+    stet test --scripts # also checks larger text and high contrast, with the scripts in test/
     stet prove          # proves the claims
     stet release        # writes the site to site/dist
 
@@ -31,8 +32,8 @@ sample that weighed more than about 300,000 people would overflow and panic, but
 Two things are only tested, for every rule below:
 
 - **What you see.** That the page hands the calculations the right people and settings, and that it
-  draws and downloads what comes back. This includes the address, rounding, "fixed", labels, column
-  letters and every sentence.
+  draws and downloads what comes back. This includes the address, "fixed", labels, column letters,
+  every sentence, the layout, the colors, and that a clicked answer stays put.
 - **How wide a margin is, and whether a gap is wide enough to mark.** The proofs say when a mark is
   forbidden, and which way it points, but not that a real difference gets one. Tests compare margins
   and marks with published intervals and a slow model. They also count how often margins cover the
@@ -73,6 +74,8 @@ What follows is proved, except where it says otherwise.
 - A mark, on Results or in Tables, needs an effective sample of at least 30 on both sides, and so at
   least 30 real people. That's the base on each side. Far fewer may have given the marked answer.
 - On Results, a comparison is refused as too small in no other case.
+- An empty base on either side has a reason of its own, unless the card shows the whole sample. Which
+  reason it is, and that the card and **Figures** show it, is only tested.
 - A table's cell is "not tested" exactly when its column is under 30, or all that it could be
   compared with is.
 
@@ -106,6 +109,11 @@ What follows is proved, except where it says otherwise.
 - The rules above for marks, and for Tables and Results agreeing, hold for it too.
 - It changes no other row, mark or base on a card. For a table's marks, that's only tested.
 - It's never in "How they differ from the rest" or "What weighting changes".
+
+**An exact half is rounded up.**
+- A row's share is exactly its answer's weight out of its base's, and it's rounded to the nearest
+  step, with an exact half going up, for any number of decimals.
+- Writing out the digits, "<1%" and ">99%" is only tested, for every share of up to 400 people.
 
 **Margins widen with the weights.**
 - The effective sample follows Kish's formula, rounded down, and is never more than the real count.
@@ -208,9 +216,8 @@ in site/src/survey.tests work out their own, for every card, from the ticks and 
   "or". It looks like a total, and can't be clicked.
 - If the question takes one answer, that's the clicked rows added up, before rounding.
 - If it takes several, someone who gave more than one of the clicked answers is counted once, so the
-  row can be less than their sum, and a note under it says so. The ticket says to add the rows up,
-  but here that would give a count that isn't of people, and a share that could pass 100%: "Action or
-  Comedy" is 78%, 853 people, where the sum would be 106%, 1,103.
+  row can be less than their sum, and a note under it says so. "Action or Comedy" is 78%, 853
+  people, where the sum would be 106%, 1,103. The download has no such note.
 - It's for the same people and base as the rows above it. Its margin and marks are worked out from
   its own share, as for any answer, and "fixed" and the dash for an empty base apply too.
 - It's on the question's card, under **Figures**, in the question's table and in **Download tables**,
@@ -218,10 +225,16 @@ in site/src/survey.tests work out their own, for every card, from the ticks and 
 - "How they differ from the rest" and "What weighting changes" list single answers only.
 - A long label wraps, and doesn't make the page scroll sideways on a phone.
 
+## Limits
+
+- A link with bad targets falls back to the customer records without a message.
+- Printing isn't promised. By default a printout has no bars, and a long cut can run off the paper.
+
 ## The code
 
 site/src/rules has the survey and its statistics, with no vars or views. site/src/survey.stet derives
-the page's state from its address, and site/src/views draws it.
+the page's state from its address, and site/src/views draws it. Stet's page tests can't set the
+browser's text size or force its colors, so the two scripts in test/ drive Chromium themselves.
 
 The page uses Stet's look, icons, tabs and dialogs, and extra/data_table for every table. The
 cross-tables draw their own rows in it, so that each answer is a heading for a screen reader. Stet
