@@ -50,7 +50,8 @@ await checkSite(async tab => {
     await tab.visit(address, screen)
     const shapes = await tab.run(findShapes)
     for (const scheme of ["light", "dark"]) {
-      await tab.visit(address, { ...screen, media: { "forced-colors": "active", "prefers-color-scheme": scheme } })
+      const media = { "forced-colors": "active", "prefers-color-scheme": scheme }
+      await tab.visit(address, { ...screen, media })
       const found = await checkPage(tab, shapes)
       if (address === addresses[0]) found.push(...await checkClicked(tab))
       faults.push(...found.map(fault => `${address}, ${scheme}: ${fault}`))

@@ -9,7 +9,11 @@ function findFaults() {
 
   function partsOf(row) {
     const parts = [...row.querySelectorAll(".track, .segmented, header svg")]
-      .map(element => ({ name: `the ${element.getAttribute("class")}`, element, boxes: [...element.getClientRects()] }))
+      .map(element => ({
+        name: `the ${element.getAttribute("class")}`,
+        element,
+        boxes: [...element.getClientRects()],
+      }))
     const texts = document.createTreeWalker(row, NodeFilter.SHOW_TEXT)
     for (let text; text = texts.nextNode();) {
       // The chips have a strip of their own to scroll in.

@@ -41,7 +41,7 @@ export async function faintText(tab, selector) {
   if (boxes.length === 0) return [`${selector} has no text`]
   const pixels = await luminances(tab, boxes)
   return boxes
-    .filter((_, at) => contrast(...[Math.min, Math.max].map(end => pixels[at].reduce((a, b) => end(a, b)))) < 4.5)
+    .filter((_, at) => contrast(Math.min(...pixels[at]), Math.max(...pixels[at])) < 4.5)
     .map(box => `"${box.text}" can't be read`)
 }
 

@@ -61,7 +61,7 @@ button.answer:hover { background: var(--muted) }
 .combined { margin-top: 0.3rem; border-top: 2px solid var(--foreground); border-radius: 0 }
 .combined .label { font-weight: 700 }
 
-/* Beside a mark, a long label would have less room than one of its words. */
+/* Beside a mark, a long label would be squeezed to a word or two on each line. */
 @media (width < 26rem) {
   .combined .label { flex-basis: 100% }
 }
@@ -93,5 +93,7 @@ button.answer:hover { background: var(--muted) }
   .answer[aria-pressed="true"] span { color: HighlightText }
 
   /* Its rim keeps it in sight where it crosses the bar. */
-  .whisker { filter: drop-shadow(0 1px Canvas) drop-shadow(0 -1px Canvas) drop-shadow(-1px 0 Canvas) }
+  .whisker {
+    filter: drop-shadow(0 1px Canvas) drop-shadow(0 -1px Canvas) drop-shadow(-1px 0 Canvas);
+  }
 }

@@ -28,6 +28,8 @@ pub action toggle(answer: Answer) {
   after = page.rect(row) else return
   content = page.rect("main") else return
   move = (after.y - before.y).round()
+
+  // This is where the page has to be scrolled to, and how far the window would then pass its foot.
   top = window.scroll_y + move
   overrun = window.inner_height - (content.y + content.height - move)
   @room = Room {
