@@ -115,3 +115,30 @@ test "a combined row is downloaded after its question's answers, and changes no 
   ]
   expect lines[..15] == table_lines("")[1..16]
 }
+
+test "tables.csv has a combined row that counts people once, with its own arrows" with test_tabs {
+  tab = open_tab("/?section=tables&columns=snacks&cut=action.comedy")
+  tab.click("Download tables")
+  file = tab.downloads()[0]
+  expect file.name == "tables.csv"
+  for line in [
+    "Films,Action or Comedy,Snacks,Total,,78.2,3.1,853,1170,748,30,0,,Everyone,Customer records,95",
+    "Films,Action or Comedy,Snacks,Tea or coffee,,70.5,6.4,230,337,218,6,0,lower,"
+      + "Everyone,Customer records,95",
+  ] {
+    expect file.text().contains("\r\n{line}\r\n")
+  }
+}
+
+test "respondents.csv has its headings, and then each person's weight and form" with test_tabs {
+  tab = open_tab("/?section=respondents&cut=weekly.islands")
+  tab.click("Download 1 person")
+  file = tab.downloads()[0]
+  expect file.name == "respondents.csv"
+  expect file.text()
+    == "\u{feff}Respondent,Weight,Age,Monthly pass,Why no pass,Booking,Using the app,Films,Snacks,"
+      + "Visits,Last visit,One change,Region,Income\r\n"
+      + `339,4.2340,18–29,Yes,Not asked,In the app,Fairly easy,"Action, Horror",`
+      + `"Popcorn, Wine or beer",Most weeks,Fair,Skipped,Islands,"£25,000–£49,999"`
+      + "\r\n"
+}

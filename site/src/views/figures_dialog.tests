@@ -133,3 +133,21 @@ test "with no cut, Figures gives no reason, even if the effective sample is smal
   tab.click("Figures for Monthly pass")
   expect tab.count(css("dialog .warning")) == 0
 }
+
+test "a cut of all 1,200 has no reason and nobody to compare, and its ages are fixed" {
+  tab = open_tab("/?cut=under_30.from_30.from_45.from_60")
+  tab.click("Figures for Age")
+  expect tab.count(css("dialog .warning")) == 0
+  expect tab.texts(css("dialog thead th"))
+    == ["Answer", "People", "Raw", "Weighted", "95% interval"]
+  expect tab.texts(css("dialog tbody tr:first-child > *"))
+    == ["18–29", "137", "11.4%", "28.0%", "fixed"]
+  expect tab.texts(css("dialog .combined > :last-child")) == ["fixed"]
+}
+
+test "without weights, Figures has no Weighted column, and the ages have intervals" {
+  tab = open_tab("/?cut=under_30.from_30.from_45.from_60&weights=off")
+  tab.click("Figures for Age")
+  expect tab.texts(css("dialog thead th")) == ["Answer", "People", "Raw", "95% interval"]
+  expect tab.texts(css("dialog tbody tr:first-child > *")) == ["18–29", "137", "11.4%", "9.7–13.3%"]
+}

@@ -69,3 +69,18 @@ test "the replay ends on the dots that the results have" {
   wait(20s)
   expect radii(tab) == in_use
 }
+
+test "the replay says what each step does, from before the first to the last" {
+  tab = open_tab("/?section=weighting")
+  narration = css(".narration")
+  expect tab.texts(narration)
+    == ["Before raking, everyone counts once, and the shares miss their targets."]
+  tab.type("Step", "1")
+  expect tab.texts(narration)
+    == ["Step 1 of 6 scales each age to its target. The regions are still off."]
+  tab.type("Step", "6")
+  expect tab.texts(narration) == [
+    "Step 6 of 6 scales each region to its target. Now both match, and these are the final weights.",
+  ]
+  expect tab.texts(css("#balance-age .reading"))[0] == "28.00% ✓ matches"
+}

@@ -197,3 +197,23 @@ test "a cut that takes in all 1,200 keeps its fixed shares, and needs no warning
   expect tab.texts(css(".combined .margin")) == ["fixed"]
   expect tab.count(css(".warning")) == 0
 }
+
+test "when the only person who was asked skipped it, the card and Figures both say so" {
+  tab = open_tab("/?cut=under_30.islands")
+  reason = "Everyone here who was asked this skipped it."
+  expect on_card(tab, :doubts, ".share") == ["–", "–", "–", "–"]
+  expect on_card(tab, :doubts, ".margin") == ["–", "–", "–", "–"]
+  expect on_card(tab, :doubts, ".count") == ["0", "0", "0", "0"]
+  expect on_card(tab, :doubts, ".caveats p") == ["Compared with 535 others who answered.", reason]
+  expect on_card(tab, :doubts, ".base li")
+    == ["Base: 0 answered (effective 0)", "1 skipped", "3 not asked"]
+  tab.click("Figures for Why no pass")
+  expect tab.texts(css("dialog .warning")) == [reason]
+  expect tab.texts(css("dialog thead th"))
+    == ["Answer", "People", "Raw", "Weighted", "95% interval", "Other people", "Their share"]
+}
+
+test "a share that would round to nothing is under 1%, and has its count" {
+  tab = open_tab("/?targets=97.1.1.1.1.1.1.1.96")
+  expect (on_row(tab, :by_phone)[0], on_row(tab, :by_phone)[2]) == ("<1%", "88")
+}
