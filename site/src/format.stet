@@ -4,7 +4,6 @@ import ./rules/estimate { Estimate, Proportion, Verdict }
 import ./rules/person { Person, in_people }
 import ./rules/questionnaire { Answer, Question }
 import ./rules/share { Share }
-import ./rules/summary { Summary }
 
 // Only nobody is 0%, and only everybody is 100%.
 pub fn percent(share: Share) -> Text {
@@ -75,32 +74,6 @@ pub fn sides(cut: Cut, count: Headcount) -> Text? {
 
 fn how_many(count: Int) -> Text {
   if count == 0 { "nobody" } else { count.with_commas() }
-}
-
-// Why either side's base is empty, for a card and for Figures. The whole sample needs no reason for
-// having nobody to be compared with.
-pub fn why_empty(summary: Summary, sample: [Person]) -> Text? {
-  claim (result is not none)
-    == (summary.group.base.count == 0
-      or (summary.others.base.count == 0 and summary.headcount.group != summary.headcount.total()))
-
-  group = summary.group
-  if group.base.count == 0 {
-    if group.people() == 0 { return "Nobody is in this group." }
-    if group.not_asked == group.people() { return "None of these people were asked this." }
-    return "Everyone here who was asked this skipped it."
-  }
-
-  if summary.others.base.count > 0 or summary.shows_everyone() { return none }
-  "{why_nobody_else(summary, sample)}, so nothing is marked."
-}
-
-fn why_nobody_else(summary: Summary, sample: [Person]) -> Text {
-  // This counts the whole sample, since someone who is left out may still have been asked.
-  asked = sample.count(person => person.was_asked(summary.question))
-  if asked == summary.group.base.count + summary.group.skipped { return "Nobody else was asked" }
-  if summary.others.people() == 0 { return "Nobody else answered every clicked question" }
-  "Nobody else answered both this and every clicked question"
 }
 
 pub table arrow(verdict: Verdict) -> Str {

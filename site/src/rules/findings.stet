@@ -1,10 +1,9 @@
 // The few figures that are most worth a look, with at most one from each question.
-import ./cut { Cut, Headcount }
-import ./estimate { is_large_enough, points_the_right_way }
+import ./cut { Cut }
+import ./estimate { points_the_right_way }
 import ./questionnaire { Answer }
 import ./share { Share }
 import ./summary { Row, Summary }
-import ./tally { Tally }
 import ./targets { weighting_questions }
 
 // A row from one of the cards, with its share and the other share that it stands out from.
@@ -48,44 +47,6 @@ pub fn differences(summaries: [Summary], cut: Cut) -> List<Finding> {
     if not row.verdict.is_marked { return none }
     finding(row, try row.others.share())
   })
-}
-
-pub type Reason = nobody | everyone | nobody_else | small_group | small_bases | no_clear_gap
-
-// Why a group has no differences to list.
-pub fn why_nothing_differs(
-  summaries: [Summary],
-  cut: Cut,
-  group: Tally,
-  headcount: Headcount,
-) -> Reason {
-  // A reader takes "no clear difference" to mean that one was looked for.
-  claim (result == :no_clear_gap) == any summary in summaries {
-    summary.cut == cut
-      and summary.group.base.effective_count() >= 30
-      and summary.others.base.effective_count() >= 30
-  }
-
-  claim match result {
-    :nobody => headcount.group == 0
-    :everyone => headcount.others + headcount.not_asked + headcount.skipped == 0
-    :nobody_else => headcount.others == 0 and headcount.not_asked + headcount.skipped != 0
-    :small_group => group.effective_count() < 30
-    else => true
-  }
-
-  // A larger sample wouldn't help a group that has nobody to be compared with.
-  claim if headcount.others == 0 { result != :small_group and result != :small_bases }
-
-  compared = summaries.any(it => {
-    it.cut == cut and is_large_enough(it.group.base) and is_large_enough(it.others.base)
-  })
-
-  if compared { return :no_clear_gap }
-  if headcount.group == 0 { return :nobody }
-  if headcount.group == headcount.total() { return :everyone }
-  if headcount.others == 0 { return :nobody_else }
-  if is_large_enough(group) { :small_bases } else { :small_group }
 }
 
 // The answers that weighting moves furthest, apart from the ones that it sets.

@@ -4,8 +4,10 @@ import extra/data_table { column }
 import widgets/dialog
 import ../format
 import ../rules/estimate { Confidence }
+import ../rules/reasons { CardReason }
 import ../rules/summary { Response, Row, Summary }
 import ../survey
+import ../wording
 import ./answer_row { OverlapNote }
 
 data Line {
@@ -36,9 +38,9 @@ fn line(row: Row, is_fixed: Bool, confidence: Confidence) -> Line {
   }
 }
 
-pub view FiguresDialog(summary: Summary, is_fixed: Bool, on.close) {
+pub view FiguresDialog(summary: Summary, reason: CardReason?, is_fixed: Bool, on.close) {
   live is_alone = summary.others.people() == 0
-  live has_empty_base = summary.group.base.count == 0 or summary.others.base.count == 0
+  live has_verdicts = reason?.has_both_bases else true
   live sides = format.sides(summary.cut, summary.headcount)
   live columns = [
     column("answer", "Answer", sortable: false),
@@ -48,7 +50,7 @@ pub view FiguresDialog(summary: Summary, is_fixed: Bool, on.close) {
     figure_column("range", "{survey.confidence.percent}% interval"),
     figure_column("other_people", "Other people", hidden: @is_alone),
     figure_column("others", "Their share", hidden: @is_alone),
-    column("verdict", "This group", sortable: false, hidden: @has_empty_base),
+    column("verdict", "This group", sortable: false, hidden: not @has_verdicts),
   ]
   live lines = summary.rows.map(row => line(row, is_fixed, survey.confidence))
   live table = data_table.table(@lines, it => it.answer, @columns)
@@ -63,9 +65,7 @@ pub view FiguresDialog(summary: Summary, is_fixed: Bool, on.close) {
         <button on.click={on.close()}>"Close"</button>
       </div>
       if @sides is some(sides) { <p class="note sides">{sides}</p> }
-      if format.why_empty(summary, survey.people) is some(reason) {
-        <p class="warning">{reason}</p>
-      }
+      if wording.under_figures(reason) is some(words) { <p class="warning">{words}</p> }
       <data_table.Table table={@table} label={summary.question.topic}>
         view row(index, row) {
           <data_table.TableRow

@@ -1,8 +1,9 @@
 // What stands out about the group, or else what the weights do to the whole sample.
 import ../format
-import ../rules/estimate { least_effective_count }
 import ../rules/findings { Finding }
+import ../rules/reasons { findings_reason }
 import ../survey
+import ../wording
 
 const most_shown = 5
 
@@ -35,7 +36,10 @@ view Differences() {
   if format.sides(survey.cut, survey.headcount) is some(sides) {
     <div class="note sides">{sides}</div>
   }
-  if differences.is_empty() { <p>{why_nothing_differs()}</p> }
+  if differences.is_empty() {
+    reason = findings_reason(survey.summaries, survey.cut, survey.group, survey.headcount)
+    <p>{wording.in_findings(reason, survey.group, survey.headcount)}</p>
+  }
   for index, found in differences if index < most_shown key found.answer {
     (ours, theirs) = (found.row.group.part.count, found.row.others.part.count)
     <Line found={found} counts="{format.people(ours)} vs {theirs.with_commas()}">
@@ -44,22 +48,6 @@ view Differences() {
       </strong>
       <span class="muted">" vs {format.percent(found.against)}"</span>
     </Line>
-  }
-}
-
-fn why_nothing_differs() -> Text {
-  // Those who are left out are outside the group too, and there may be plenty of them.
-  other_side = if survey.headcount.left_out() == 0 { "outside it" } else { "among everyone else" }
-  match findings.why_nothing_differs(survey.summaries, survey.cut, survey.group, survey.headcount) {
-    :nobody => "Nobody gave all of these answers. Try taking one away."
-    :everyone => "That's everyone, so there's nobody to compare them with."
-    :nobody_else =>
-      "Nobody else answered every clicked question, " + "so there's nobody to compare them with."
-    :small_group => "This group has an effective sample of only {survey.group.effective_count()}. "
-      + "It takes {least_effective_count} before a difference is marked."
-    :small_bases => "Nothing was tested, since no question has an effective sample of "
-      + "{least_effective_count} both in this group and {other_side}."
-    :no_clear_gap => "No clear difference can be shown."
   }
 }
 

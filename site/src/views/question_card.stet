@@ -1,10 +1,11 @@
 // One question: who was asked it, what they said, and the base that the shares are taken from.
 import icons { Icon }
-import ../format
-import ../rules/estimate { is_large_enough, least_effective_count }
+import ../rules/estimate { is_large_enough }
 import ../rules/questionnaire { Question, gate }
+import ../rules/reasons { CardReason, card_reason }
 import ../rules/summary { Response, Summary }
 import ../survey
+import ../wording
 import ./answer_row { AnswerRow, OverlapNote }
 import ./figures_dialog { FiguresDialog }
 
@@ -13,6 +14,7 @@ pub view QuestionCard(summary: Summary) {
 
   question = summary.question
   is_fixed = survey.is_fixed(question, summary.group)
+  reason = card_reason(summary, survey.people)
 
   <section class="panel question" id="question-{question.name}">
     <header>
@@ -35,11 +37,16 @@ pub view QuestionCard(summary: Summary) {
       for index, row in summary.rows key index { <AnswerRow row={row} is_fixed={is_fixed}/> }
     </div>
     <OverlapNote last_row={summary.rows.last()?.choice}/>
-    <Caveats summary={summary}/>
+    <Caveats summary={summary} reason={reason}/>
     <Base response={summary.group}/>
   </section>
   if @shows_figures {
-    <FiguresDialog summary={summary} is_fixed={is_fixed} on.close={@shows_figures = false}/>
+    <FiguresDialog
+      summary={summary}
+      reason={reason}
+      is_fixed={is_fixed}
+      on.close={@shows_figures = false}
+    />
   }
 }
 
@@ -58,7 +65,7 @@ fn instructions(question: Question) -> Text {
   if question.kind == :one_answer { audience } else { "{audience} Several answers allowed." }
 }
 
-view Caveats(summary: Summary) {
+view Caveats(summary: Summary, reason: CardReason?) {
   <div class="note caveats">
     if summary.cut != survey.cut {
       <p class="scope">"{summary.cut.describe()}. A question isn't cut by its own answers."</p>
@@ -68,19 +75,8 @@ view Caveats(summary: Summary) {
         "Compared with {summary.others.base.count.with_noun("other")} who answered."
       </p>
     }
-    if shortage(summary) is some(reason) { <p class="warning">{reason}</p> }
+    if wording.on_card(reason) is some(words) { <p class="warning">{words}</p> }
   </div>
-}
-
-// Why the card has no shares or no marks, if it's for want of people.
-fn shortage(summary: Summary) -> Text? {
-  if format.why_empty(summary, survey.people) is some(reason) { return reason }
-  if not is_large_enough(summary.group.base) {
-    return "Effective sample under {least_effective_count}, so nothing is marked."
-  }
-
-  if summary.shows_everyone() or is_large_enough(summary.others.base) { return none }
-  "Their effective sample is under {least_effective_count}, so nothing is marked."
 }
 
 view Base(response: Response) {
