@@ -1,25 +1,60 @@
-// How figures are written on the page.
+// How figures, replies and marks are written, on the page and in its downloads.
 import ./rules/cut { Cut, Headcount }
-import ./rules/estimate { Estimate, Proportion, Verdict }
+import ./rules/estimate { Estimate, Verdict }
+import ./rules/measure { Precision }
 import ./rules/person { Person, in_people }
 import ./rules/questionnaire { Answer, Question }
 import ./rules/share { Share }
 
-// Only nobody is 0%, and only everybody is 100%.
-pub fn percent(share: Share) -> Text {
-  match share.rounded(100) {
-    0 if share.part > 0 => "<1%"
-    100 if share.part < share.whole => ">99%"
+// What the page shows for an empty base. A download leaves its cell empty.
+pub const dash = "–"
+
+// Such as "58%". Only nobody is 0%, and only everybody is 100%.
+pub fn whole_percent(share: Share?) -> Text {
+  known = share else return dash
+  match known.rounded(100) {
+    0 if known.part > 0 => "<1%"
+    100 if known.part < known.whole => ">99%"
     nearest => "{nearest}%"
   }
 }
 
-pub fn fine_percent(share: Share?) -> Text {
-  known = share else return "–"
-  "{points(known)}%"
+// Such as "57.5%".
+pub fn decimal_percent(share: Share?, places: Int = 1) -> Text {
+  "{exact_digits(share else return dash, places)}%"
 }
 
-pub fn points(share: Share, places: Int = 1) -> Text {
+// Such as "57.5".
+pub fn csv_percent(share: Share?) -> Text { exact_digits(share else return "", 1) }
+
+// Such as "±3.5".
+pub fn plus_or_minus(margin: F64) -> Text { "±{float_digits(margin)}" }
+
+// Such as "±3.5", or "fixed".
+pub fn row_margin(precision: Precision) -> Text {
+  describe(precision, dash, found => plus_or_minus(found.margin()))
+}
+
+// Such as "37.8–45.1%", or "fixed".
+pub fn row_interval(precision: Precision) -> Text {
+  describe(precision, dash, found => "{float_digits(found.low)}–{float_digits(found.high)}%")
+}
+
+// Such as "3.5", or "fixed".
+pub fn csv_margin(precision: Precision) -> Text {
+  describe(precision, "", found => float_digits(found.margin()))
+}
+
+fn describe(precision: Precision, if_empty: Str, write: fn(Estimate) -> Text) -> Text {
+  match precision {
+    :fixed => "fixed"
+    :empty_base => if_empty
+    :estimated(found) => write(found)
+  }
+}
+
+// A share in percentage points, rounded from its exact fraction.
+fn exact_digits(share: Share, places: Int) -> Text {
   require 1 <= places <= 2
 
   scale = 10.pow(places)
@@ -28,21 +63,7 @@ pub fn points(share: Share, places: Int = 1) -> Text {
 }
 
 // A margin or an end of an interval comes from a square root, so it has no exact fraction.
-pub fn margin_points(amount: F64) -> Text { (amount * 100.0).to_fixed(1) }
-
-pub fn range(found: Estimate?) -> Text {
-  known = found else return "–"
-  "{margin_points(known.low)}–{margin_points(known.high)}%"
-}
-
-pub fn margin(amount: F64) -> Text { "±{margin_points(amount)}" }
-
-pub fn share_of(found: Proportion) -> Text { found.share().map(percent) else "–" }
-
-pub fn margin_of(found: Estimate?, is_fixed: Bool) -> Text {
-  if is_fixed { return "fixed" }
-  found.map(it => margin(it.margin())) else "–"
-}
+fn float_digits(amount: F64) -> Text { (amount * 100.0).to_fixed(1) }
 
 pub fn people(count: Int) -> Text {
   if count == 1 { "1 person" } else { "{count.with_commas()} people" }
@@ -97,8 +118,8 @@ pub fn letter(answer: Answer) -> Text {
 
 pub fn letters(answers: [Answer]) -> Text { answers.map(letter).join("") }
 
-expect [0, 4, 5, 125, 996, 1_000].map(part => percent(Share { part, whole: 1_000 }))
+expect [0, 4, 5, 125, 996, 1_000].map(part => whole_percent(Share { part, whole: 1_000 }))
   == ["0%", "<1%", "1%", "13%", ">99%", "100%"]
 
-expect margin(0.0349) == "±3.5"
+expect plus_or_minus(0.0349) == "±3.5"
 expect letters(Question.region.answers()) == "ABCDE"

@@ -3,6 +3,7 @@ import csv
 import ./format
 import ./rules/crosstab { Crosstab, Figures, Mark }
 import ./rules/estimate { Confidence }
+import ./rules/measure { Measure, Yardstick }
 import ./rules/person { Person }
 import ./rules/questionnaire { Question }
 import ./rules/summary { Response }
@@ -35,13 +36,9 @@ const table_headings: List<Text> = [
   "Effective", "Skipped", "Not asked", "Mark", "Cut", "Weights", "Confidence",
 ]
 
-// A line for each cell of each table. `targets` is none if the weights are off.
-pub fn tables_csv(
-  crosstabs: [Crosstab],
-  targets: Targets?,
-  confidence: Confidence,
-  is_fixed: fn(Question, Response) -> Bool,
-) -> Text {
+// A line for each cell of each table.
+pub fn tables_csv(crosstabs: [Crosstab], yardstick: Yardstick) -> Text {
+  (targets, confidence) = (yardstick.targets, yardstick.confidence)
   var writer = csv.Writer.for_people(',')
   writer.write_row(table_headings)
   for crosstab in crosstabs {
@@ -56,9 +53,9 @@ pub fn tables_csv(
           cell.column,
           cell.letter,
         ]
-        has_fixed_share = is_fixed(question, cell.figures.response)
-        numbers = numbers_in_row(cell.figures, row, confidence, has_fixed_share)
-        writer.write_row(place + numbers + [cell.mark] + settings)
+        response = cell.figures.response
+        measure = yardstick.measure(cell.figures.rows[row], question, response)
+        writer.write_row(place + numbers(measure, response) + [cell.mark] + settings)
       }
     }
   }
@@ -78,18 +75,11 @@ fn cells_in_row(crosstab: Crosstab, row: Int, confidence: Confidence) -> List<Ce
 }
 
 // Everything from Share to Not asked.
-fn numbers_in_row(
-  figures: Figures,
-  row: Int,
-  confidence: Confidence,
-  is_fixed: Bool,
-) -> List<Text> {
-  (response, proportion) = (figures.response, figures.rows[row])
-  found = proportion.estimate(confidence)
+fn numbers(measure: Measure, response: Response) -> List<Text> {
   [
-    proportion.share().map(it => format.points(it)) else "",
-    if is_fixed { "fixed" } else { found.map(it => format.margin_points(it.margin())) else "" },
-    "{proportion.part.count}",
+    format.csv_percent(measure.share),
+    format.csv_margin(measure.precision),
+    "{measure.count}",
     "{response.base.count}",
     "{response.base.effective_count()}",
     "{response.skipped}",

@@ -4,11 +4,12 @@ import ./rules/crosstab { tabulate }
 import ./rules/cut { Cut }
 import ./rules/estimate { Confidence }
 import ./rules/invention
+import ./rules/measure { Yardstick }
 import ./rules/questionnaire { Answer, Question }
 import ./rules/raking { rake }
-import ./rules/summary { Response, summarize }
+import ./rules/summary { summarize }
 import ./rules/tally { tally }
-import ./rules/targets { Targets, weighting_questions }
+import ./rules/targets { Targets }
 import ./settings { Section, Settings }
 
 live chosen = Settings.read(name => router.query(name) else "")
@@ -36,9 +37,10 @@ pub live group = tally(@members, _ => true)
 pub live summaries = Question.all.map(question => summarize(@people, @cut, question, @confidence))
 pub live crosstabs = tabulate(@people, @cut, @columns_by)
 
-// Whether raking set this group's shares, as it does only for the whole sample's ages and regions.
-pub fn is_fixed(question: Question, shown: Response) -> Bool {
-  @is_weighted and weighting_questions.has(question) and shown.people() == @respondents.size
+pub live yardstick = Yardstick {
+  sample_size: @respondents.size,
+  targets: if @is_weighted { some(@targets) } else { none },
+  confidence: @confidence,
 }
 
 // Each change is a step in the browser's history, so Back undoes it.

@@ -2,13 +2,13 @@
 // the exact number of people.
 import ../format
 import ../rules/choice { Choice }
-import ../rules/estimate { Estimate }
+import ../rules/measure { Measure, Precision }
+import ../rules/share { Share }
 import ../rules/summary { Row }
 import ../survey
 import ./steady
 
-// A share that `is_fixed` was set by the weighting and not estimated, so it has no margin.
-pub view AnswerRow(row: Row, is_fixed: Bool) {
+pub view AnswerRow(row: Row, measure: Measure) {
   match row.choice {
     :single(answer) => <button
       class="plain answer"
@@ -16,43 +16,42 @@ pub view AnswerRow(row: Row, is_fixed: Bool) {
       aria-pressed={survey.cut.answers.has(answer)}
       on.click={steady.toggle(answer)}
     >
-      <Reading row={row} is_fixed={is_fixed}/>
+      <Reading row={row} measure={measure}/>
     </button>
     :combined(question, _) => <div class="answer combined" id="answer-{question.name}-combined">
-      <Reading row={row} is_fixed={is_fixed}/>
+      <Reading row={row} measure={measure}/>
     </div>
   }
 }
 
-view Reading(row: Row, is_fixed: Bool) {
-  found = row.group.estimate(survey.confidence)
-  others = row.others.estimate(survey.confidence)
+view Reading(row: Row, measure: Measure) {
+  others = row.others.share()
 
   <span class="label">{row.choice.label()}</span>
   <span class="mark verdict-{row.verdict.name}">
-    if row.verdict.is_marked and row.others.share() is some(theirs) {
+    if row.verdict.is_marked and others is some(theirs) {
       <span role="img" aria-label={row.verdict.label}>{format.arrow(row.verdict)}</span>
-      " vs {format.percent(theirs)}"
+      " vs {format.whole_percent(theirs)}"
     }
   </span>
   <span class="numbers">
-    <span class="share">{format.share_of(row.group)}</span>
-    <span class="margin">{format.margin_of(found, is_fixed)}</span>
-    <span class="count">{row.group.part.count.with_commas()}</span>
+    <span class="share">{format.whole_percent(measure.share)}</span>
+    <span class="margin">{format.row_margin(measure.precision)}</span>
+    <span class="count">{measure.count.with_commas()}</span>
   </span>
   <span class="sr-only">
-    if row.group.part.count == 1 { " person" } else { " people" }
+    if measure.count == 1 { " person" } else { " people" }
   </span>
   <span class="track">
-    if found is some(ours) {
-      <Bar found={ours} others={others} has_whisker={not is_fixed}/>
+    if measure.share is some(share) {
+      <Bar share={share} precision={measure.precision} others={others}/>
     }
   </span>
 }
 
-view Bar(found: Estimate, others: Estimate?, has_whisker: Bool) {
-  <span class="bar" style.width="{along(found.share)}%"></span>
-  if has_whisker {
+view Bar(share: Share, precision: Precision, others: Share?) {
+  <span class="bar" style.width="{along(share.to_float())}%"></span>
+  if precision is :estimated(found) {
     <span
       class="whisker"
       style.left="{along(found.low)}%"
@@ -60,7 +59,7 @@ view Bar(found: Estimate, others: Estimate?, has_whisker: Bool) {
     ></span>
   }
   if others is some(theirs) {
-    <span class="others" style.left="{along(theirs.share)}%"></span>
+    <span class="others" style.left="{along(theirs.to_float())}%"></span>
   }
 }
 

@@ -3,7 +3,7 @@ import fields
 import extra/data_table { column }
 import widgets/dialog
 import ../format
-import ../rules/estimate { Confidence }
+import ../rules/measure { Measure }
 import ../rules/reasons { CardReason }
 import ../rules/summary { Response, Row, Summary }
 import ../survey
@@ -24,21 +24,21 @@ data Line {
 
 Line is fields.Fields
 
-fn line(row: Row, is_fixed: Bool, confidence: Confidence) -> Line {
+fn line(row: Row, measure: Measure) -> Line {
   Line {
     answer: row.choice.label(),
-    people: row.group.part.count,
-    raw: format.fine_percent(row.group.unweighted_share()),
-    share: format.fine_percent(row.group.share()),
-    range: if is_fixed { "fixed" } else { format.range(row.group.estimate(confidence)) },
+    people: measure.count,
+    raw: format.decimal_percent(row.group.unweighted_share()),
+    share: format.decimal_percent(measure.share),
+    range: format.row_interval(measure.precision),
     other_people: row.others.part.count,
-    others: format.fine_percent(row.others.share()),
+    others: format.decimal_percent(row.others.share()),
     verdict: "{format.arrow(row.verdict)} {row.verdict.label}".trim(),
     is_combined: row.choice is :combined(_, _),
   }
 }
 
-pub view FiguresDialog(summary: Summary, reason: CardReason?, is_fixed: Bool, on.close) {
+pub view FiguresDialog(summary: Summary, reason: CardReason?, on.close) {
   live is_alone = summary.others.people() == 0
   live has_verdicts = reason?.has_both_bases else true
   live sides = format.sides(summary.cut, summary.headcount)
@@ -52,7 +52,10 @@ pub view FiguresDialog(summary: Summary, reason: CardReason?, is_fixed: Bool, on
     figure_column("others", "Their share", hidden: @is_alone),
     column("verdict", "This group", sortable: false, hidden: not @has_verdicts),
   ]
-  live lines = summary.rows.map(row => line(row, is_fixed, survey.confidence))
+  live lines = summary.rows.map(row => {
+    line(row, survey.yardstick.measure(row.group, summary.question, summary.group))
+  })
+
   live table = data_table.table(@lines, it => it.answer, @columns)
 
   <dialog.Dialog class="figures-dialog" aria-label="Figures" on.close={on.close()}>

@@ -19,8 +19,8 @@ view Shifts() {
     shifts = findings.shifts(survey.summaries)
     for index, found in shifts if index < most_shown key found.answer {
       <Line found={found} counts={format.people(found.row.group.part.count)}>
-        <span class="muted">"{format.percent(found.against)} → "</span>
-        <strong>{format.percent(found.share)}</strong>
+        <span class="muted">"{format.whole_percent(found.against)} → "</span>
+        <strong>{format.whole_percent(found.share)}</strong>
       </Line>
     }
   } else {
@@ -44,9 +44,9 @@ view Differences() {
     (ours, theirs) = (found.row.group.part.count, found.row.others.part.count)
     <Line found={found} counts="{format.people(ours)} vs {theirs.with_commas()}">
       <strong class="verdict-{found.row.verdict.name}">
-        "{format.arrow(found.row.verdict)} {format.percent(found.share)}"
+        "{format.arrow(found.row.verdict)} {format.whole_percent(found.share)}"
       </strong>
-      <span class="muted">" vs {format.percent(found.against)}"</span>
+      <span class="muted">" vs {format.whole_percent(found.against)}"</span>
     </Line>
   }
 }

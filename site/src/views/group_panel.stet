@@ -13,15 +13,17 @@ pub view GroupPanel() {
     <dl>
       <div>
         <dt class="note">"of the replies"</dt>
-        <dd>{format.percent(Share { part: group.count, whole: everyone.count })}</dd>
+        <dd>{format.whole_percent(Share { part: group.count, whole: everyone.count })}</dd>
       </div>
       <div>
         <dt class="note">"of the weight"</dt>
-        <dd>{format.percent(Share { part: group.weight, whole: everyone.weight })}</dd>
+        <dd>{format.whole_percent(Share { part: group.weight, whole: everyone.weight })}</dd>
       </div>
       <div>
         <dt class="note">"margin at 50%"</dt>
-        <dd>{margin_at_half(group, survey.confidence).map(format.margin) else "–"}</dd>
+        <dd>
+          {margin_at_half(group, survey.confidence).map(format.plus_or_minus) else format.dash}
+        </dd>
       </div>
     </dl>
   </section>

@@ -13,7 +13,6 @@ pub view QuestionCard(summary: Summary) {
   var shows_figures = false
 
   question = summary.question
-  is_fixed = survey.is_fixed(question, summary.group)
   reason = card_reason(summary, survey.people)
 
   <section class="panel question" id="question-{question.name}">
@@ -34,19 +33,19 @@ pub view QuestionCard(summary: Summary) {
       <span>"People"</span>
     </div>
     <div class="answers" class.shaky={not is_large_enough(summary.group.base)}>
-      for index, row in summary.rows key index { <AnswerRow row={row} is_fixed={is_fixed}/> }
+      for index, row in summary.rows key index {
+        <AnswerRow
+          row={row}
+          measure={survey.yardstick.measure(row.group, question, summary.group)}
+        />
+      }
     </div>
     <OverlapNote last_row={summary.rows.last()?.choice}/>
     <Caveats summary={summary} reason={reason}/>
     <Base response={summary.group}/>
   </section>
   if @shows_figures {
-    <FiguresDialog
-      summary={summary}
-      reason={reason}
-      is_fixed={is_fixed}
-      on.close={@shows_figures = false}
-    />
+    <FiguresDialog summary={summary} reason={reason} on.close={@shows_figures = false}/>
   }
 }
 

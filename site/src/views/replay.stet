@@ -92,7 +92,7 @@ view Balance(people: [Person], target: Target) {
       <span class="note">{format.people(people.count(person => person.chose(target.answer)))}</span>
     </span>
     <span class="reading">
-      <strong>"{format.points(share, places: 2)}%"</strong>
+      <strong>{format.decimal_percent(share, places: 2)}</strong>
       <span class="note">
         if matches { " ✓ matches" } else { " target {target.percent}%" }
       </span>

@@ -107,14 +107,13 @@ view AnswerLine(crosstab: Crosstab, row: Int) {
 }
 
 view Cell(question: Question, figures: Figures, row: Int, mark: Mark?) {
-  found = figures.rows[row].estimate(survey.confidence)
-  is_fixed = survey.is_fixed(question, figures.response)
+  measure = survey.yardstick.measure(figures.rows[row], question, figures.response)
 
   <td class.shaded={mark?.verdict == :too_few}>
-    <span class="share">{format.share_of(figures.rows[row])}</span>
-    <span class="margin">" {format.margin_of(found, is_fixed)} "</span>
+    <span class="share">{format.whole_percent(measure.share)}</span>
+    <span class="margin">" {format.row_margin(measure.precision)} "</span>
     if mark is some(made) and made.verdict.is_marked { <CellMark mark={made}/> }
-    <span class="count">{format.people(figures.rows[row].part.count)}</span>
+    <span class="count">{format.people(measure.count)}</span>
   </td>
 }
 

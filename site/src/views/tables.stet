@@ -28,9 +28,7 @@ pub view Tables() {
 }
 
 fn download() {
-  targets = if survey.is_weighted { some(survey.targets) } else { none }
-  text = tables_csv(survey.crosstabs, targets, survey.confidence, survey.is_fixed)
-  Files.download(File([text], "tables.csv"))
+  Files.download(File([tables_csv(survey.crosstabs, survey.yardstick)], "tables.csv"))
 }
 
 view Key() {

@@ -49,7 +49,7 @@ view Cost(raw: Tally, weighted: Tally) {
       <dd>"{raw.count.with_commas()} → {weighted.effective_count().with_commas()}"</dd>
     </div>
     <div>
-      <dt class="note">"Margin at 50%"</dt><dd>{margins.map(format.margin).join(" → ")}</dd>
+      <dt class="note">"Margin at 50%"</dt><dd>{margins.map(format.plus_or_minus).join(" → ")}</dd>
     </div>
     <div>
       <dt class="note">"Design effect"</dt>
