@@ -1,8 +1,9 @@
 // The CSV files that the page saves.
 import csv
 import ./format
-import ./rules/crosstab { Crosstab, Figures, Mark }
+import ./rules/crosstab { Breakdown, Crosstab }
 import ./rules/estimate { Confidence }
+import ./rules/mark { Mark, mark_cell }
 import ./rules/measure { Measure, Yardstick }
 import ./rules/person { Person }
 import ./rules/questionnaire { Question }
@@ -53,8 +54,8 @@ pub fn tables_csv(crosstabs: [Crosstab], yardstick: Yardstick) -> Text {
           cell.column,
           cell.letter,
         ]
-        response = cell.figures.response
-        measure = yardstick.measure(cell.figures.rows[row], question, response)
+        response = cell.breakdown.response
+        measure = yardstick.measure(cell.breakdown.rows[row], question, response)
         writer.write_row(place + numbers(measure, response) + [cell.mark] + settings)
       }
     }
@@ -63,14 +64,14 @@ pub fn tables_csv(crosstabs: [Crosstab], yardstick: Yardstick) -> Text {
   for_excel(writer.take_text())
 }
 
-data Cell { column: Text, letter: Text = "", figures: Figures, mark: Text = "" }
+data Cell { column: Text, letter: Text = "", breakdown: Breakdown, mark: Text = "" }
 
 fn cells_in_row(crosstab: Crosstab, row: Int, confidence: Confidence) -> List<Cell> {
-  [Cell { column: "Total", figures: crosstab.total }] + crosstab.columns.map(column => Cell {
+  [Cell { column: "Total", breakdown: crosstab.total }] + crosstab.columns.map(column => Cell {
     column: column.answer.label,
     letter: format.letter(column.answer),
-    figures: column.group,
-    mark: describe_mark(crosstab.mark(column, row, confidence)),
+    breakdown: column.group,
+    mark: describe_mark(mark_cell(crosstab, column, row, confidence)),
   })
 }
 
@@ -88,12 +89,12 @@ fn numbers(measure: Measure, response: Response) -> List<Text> {
 }
 
 fn describe_mark(mark: Mark) -> Text {
-  if not mark.above.is_empty() { return format.letters(mark.above) }
-  match mark.verdict {
-    :higher => "higher"
-    :lower => "lower"
+  match mark {
+    :not_tested => "not tested"
     :unclear => ""
-    :too_few => "not tested"
+    :letters(above) => format.letters(above)
+    :up_arrow => "higher"
+    :down_arrow => "lower"
   }
 }
 

@@ -57,50 +57,3 @@ test "every column has the figures that Results gives for its people" (
     }
   }
 }
-
-// People with these ticks, some who would buy a pass and some who wouldn't.
-fn voters(ticks: List<Answer>, yes: Size, no: Size) -> List<Person> {
-  alike(yes, ticks + [:would_buy]) + alike(no, ticks + [:would_not_buy])
-}
-
-fn marks_on_yes(people: [Person], columns_by: Question, clicked: Cut = Cut {}) -> List<Mark> {
-  found = crosstab(people, clicked, :pass, columns_by)
-  marks = found.columns.map(column => found.mark(column, 0, :usual))
-  expect found.columns.map(it => found.is_tested(it)) == marks.map(it => it.verdict != :too_few)
-  marks
-}
-
-test "a cell lists the columns that it's clearly above, in order, but none of fewer than 30" {
-  people = voters([:capital], 50, 50)
-    + voters([:north], 90, 10)
-    + voters([:coast], 0, 30)
-    + voters([:valleys], 0, 29)
-    + voters([:islands], 29, 0)
-  expect marks_on_yes(people, :region) == [
-    Mark { verdict: :higher, above: [:coast] },
-    Mark { verdict: :higher, above: [:capital, :coast] },
-    Mark { verdict: :unclear },
-    Mark { verdict: :too_few },
-    Mark { verdict: :too_few },
-  ]
-}
-
-test "a large column isn't tested against itself, or against small ones put together" {
-  people = voters([:capital], 500, 0) + voters([:north], 0, 29) + voters([:coast], 0, 29)
-  expect marks_on_yes(people, :region).all(mark => mark.verdict == :too_few)
-}
-
-test "columns that share people are tested against the rest of the cut who answered" {
-  // Counting those who skipped Films, or those outside the cut, would turn Action's mark round.
-  people = voters([:north, :action, :comedy], 20, 20)
-    + voters([:north, :drama, :comedy], 0, 40)
-    + voters([:north], 500, 0)
-    + voters([:coast, :drama], 500, 0)
-  marks = marks_on_yes(people, :films, clicked: Cut { answers: [:north] })
-  expect marks[..3].map(mark => mark.verdict) == [:higher, :too_few, :lower]
-  expect marks.all(mark => mark.above.is_empty())
-}
-
-test "a table of nobody has no tests" {
-  expect marks_on_yes([], each(Question.age, Question.films)).all(mark => mark.verdict == :too_few)
-}

@@ -3,7 +3,9 @@ import fields
 import extra/data_table
 import ../format
 import ../rules/choice { Choice }
-import ../rules/crosstab { Crosstab, Figures, Mark }
+import ../rules/crosstab { Breakdown, Crosstab }
+import ../rules/estimate { Verdict }
+import ../rules/mark { Mark, is_tested, mark_cell }
 import ../rules/questionnaire { Answer, Question }
 import ../rules/summary { Response }
 import ../survey
@@ -57,7 +59,7 @@ pub view TableCard(crosstab: Crosstab) {
     >
       view header(index, heading) {
         if crosstab.columns.first_where(it => it.answer.name == heading.field) is some(column) {
-          <ColumnHeading answer={column.answer} is_tested={crosstab.is_tested(column)}/>
+          <ColumnHeading answer={column.answer} was_tested={is_tested(crosstab, column)}/>
         } else {
           <data_table.Header table={@table} index={index} column={heading}/>
         }
@@ -79,13 +81,13 @@ fn lines_for(choices: [Choice]) -> List<Line> {
     + BasePart.all.map(part => Line { label: part.label, part })
 }
 
-view ColumnHeading(answer: Answer, is_tested: Bool) {
+view ColumnHeading(answer: Answer, was_tested: Bool) {
   letter = format.letter(answer)
 
   <th scope="col">
     {answer.label}
     if not letter.is_empty() { <span class="verdict-higher">" ({letter})"</span> }
-    if not is_tested {
+    if not was_tested {
       <span class="untested warning">" Not tested: "<span>"too few to compare"</span></span>
     }
   </th>
@@ -98,37 +100,46 @@ view AnswerLine(crosstab: Crosstab, row: Int) {
 
   <tr id="row-{name}" class.combined={choice is :combined(_, _)}>
     <th scope="row">{choice.label()}</th>
-    <Cell question={question} figures={crosstab.total} row={row} mark={none}/>
+    <Cell question={question} breakdown={crosstab.total} row={row} mark={none}/>
     for column in crosstab.columns {
-      mark = crosstab.mark(column, row, survey.confidence)
-      <Cell question={question} figures={column.group} row={row} mark={mark}/>
+      mark = mark_cell(crosstab, column, row, survey.confidence)
+      <Cell question={question} breakdown={column.group} row={row} mark={mark}/>
     }
   </tr>
 }
 
-view Cell(question: Question, figures: Figures, row: Int, mark: Mark?) {
-  measure = survey.yardstick.measure(figures.rows[row], question, figures.response)
+view Cell(question: Question, breakdown: Breakdown, row: Int, mark: Mark?) {
+  measure = survey.yardstick.measure(breakdown.rows[row], question, breakdown.response)
 
-  <td class.shaded={mark?.verdict == :too_few}>
+  <td class.shaded={mark == :not_tested}>
     <span class="share">{format.whole_percent(measure.share)}</span>
     <span class="margin">" {format.row_margin(measure.precision)} "</span>
-    if mark is some(made) and made.verdict.is_marked { <CellMark mark={made}/> }
+    match mark {
+      none | some(:not_tested | :unclear) => {}
+      some(:letters(above)) => <Letters above={above}/>
+      some(:up_arrow) => <Arrow verdict={:higher}/>
+      some(:down_arrow) => <Arrow verdict={:lower}/>
+    }
     <span class="count">{format.people(measure.count)}</span>
   </td>
 }
 
-view CellMark(mark: Mark) {
-  (sign, against) = if mark.above.is_empty() {
-    (copy format.arrow(mark.verdict), "those who gave only other answers")
-  } else {
-    (format.letters(mark.above), mark.above.map(answer => answer.label).join(" and "))
-  }
+view Letters(above: [Answer]) {
+  against = above.map(answer => answer.label).join(" and ")
 
-  <span
-    class="mark verdict-{mark.verdict.name}"
-    role="img"
-    aria-label="{mark.verdict.label} than {against}"
-  >
+  <CellMark verdict={:higher} sign={format.letters(above)} against={against}/>
+}
+
+view Arrow(verdict: Verdict) {
+  <CellMark
+    verdict={verdict}
+    sign={format.arrow(verdict)}
+    against="those who gave only other answers"
+  />
+}
+
+view CellMark(verdict: Verdict, sign: Str, against: Str) {
+  <span class="mark verdict-{verdict.name}" role="img" aria-label="{verdict.label} than {against}">
     {sign}
   </span>
 }
