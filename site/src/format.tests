@@ -1,7 +1,6 @@
-import csv
 import test_tabs { css, open_tab }
 import ./by_hand { percent_by_hand, points_by_hand }
-import ./reading { in_cell, on_card, on_row }
+import ./reading { csv_lines, csv_rows, download, in_cell, on_card, on_row }
 
 test "a card and a table round an exact half up" with test_tabs {
   tab = open_tab("/?weights=off&cut=from_30.valleys")
@@ -30,10 +29,8 @@ test "Figures rounds an exact half up" with test_tabs {
 
 test "the tables' download rounds an exact half up" with test_tabs {
   tab = open_tab("/?section=tables&columns=wish&weights=off&cut=monthly")
-  tab.click("Download tables")
-  line =
-    tab.downloads()[0].text().lines().first_where(it => it.contains("Sweets,One change,Better"))
-  expect line?.trim()
+  lines = csv_lines(download(tab, "Download tables"))
+  expect lines.first_where(it => it.contains("Sweets,One change,Better"))
     == "Snacks,Sweets,One change,Better seats,B,28.8,10.7,23,80,80,3,0,,Visits: Most months,Raw,95"
 }
 
@@ -73,8 +70,7 @@ test "every raw share on a card and under Figures follows from its counts" with 
 test "every raw share in Tables and its download follows from its counts" with test_tabs {
   set_time_limit(120s)
   tab = open_tab("/?section=tables&columns=wish&weights=off&cut={each(cuts_with_halves)}")
-  tab.click("Download tables")
-  lines = csv.rows(tab.downloads()[0].text(), ',')
+  lines = csv_rows(download(tab, "Download tables"))
   shown = tab.texts(css("td .share"))
   expect shown.size == lines.size - 1
   for index, line in lines[1..] {

@@ -1,6 +1,6 @@
-// Ways for the page tests to read the page. The figures that they expect were worked out from the
-// same 1,200 forms by a separate program.
-import test_tabs { BrowserTab, css }
+// Ways for the page tests to work the page and read it back. Nothing here works out a figure.
+import csv
+import test_tabs { BrowserTab, TestFile, css }
 import ./rules/questionnaire { Answer, Question }
 
 pub fn on_card(tab: BrowserTab, question: Question, part: Str) -> List<Text> {
@@ -37,4 +37,20 @@ pub fn on_combined_row(tab: BrowserTab, question: Question) -> List<Text> {
   ["label", "share", "margin", "count", "mark"].flat_map(
     part => on_card(tab, question, ".combined .{part}")
   )
+}
+
+// Clicks a button, and returns the file that it saves.
+pub fn download(tab: BrowserTab, button: Str) -> TestFile {
+  earlier = tab.downloads().size
+  tab.click(button)
+  tab.downloads()[earlier]
+}
+
+pub fn csv_rows(file: TestFile) -> List<List<Text>> { csv.rows(file.text(), ',') }
+
+// The lines as they're written, with their quotes, and with the byte order mark on the first.
+pub fn csv_lines(file: TestFile) -> List<Text> {
+  text = file.text()
+  body = text.strip_suffix("\r\n") else panic("the last line is ended too")
+  body.split_text("\r\n").list().map(line => copy line)
 }

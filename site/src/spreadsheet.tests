@@ -1,11 +1,6 @@
-import test_tabs { BrowserTab, css, open_tab }
+import test_tabs { css, open_tab }
 import ./by_hand { percent_by_hand }
-import ./reading { on_card }
-
-fn download(tab: BrowserTab, button: Str) -> List<List<Text>> {
-  tab.click(button)
-  csv.rows(tab.downloads()[0].text(), ',')
-}
+import ./reading { csv_lines, csv_rows, download, on_card }
 
 fn total_weight(rows: [List<Text>]) -> Int {
   rows.sum(row => row[1].replace(".", "").to_int() else panic("a weight is a number"))
@@ -13,7 +8,7 @@ fn total_weight(rows: [List<Text>]) -> Int {
 
 test "every card's shares and counts can be worked out again from the download" with test_tabs {
   tab = open_tab("/?section=respondents&cut=horror")
-  rows = download(tab, "Download 178 people")
+  rows = csv_rows(download(tab, "Download 178 people"))
   expect rows.size == 1 + 178
   tab.click("Results")
   for question in Question.all.filter(it => it != :films) {
@@ -30,11 +25,7 @@ test "every card's shares and counts can be worked out again from the download" 
 }
 
 fn table_lines(settings: Str) -> List<Text> {
-  tab = open_tab("/?section=tables&{settings}")
-  tab.click("Download tables")
-  text = tab.downloads()[0].text()
-  body = text.strip_suffix("\r\n") else panic("the last line is ended too")
-  body.split_text("\r\n").list().map(line => copy line)
+  csv_lines(download(open_tab("/?section=tables&{settings}"), "Download tables"))
 }
 
 test "the tables' download has a line for each cell" with test_tabs {
@@ -81,7 +72,7 @@ test "each line has its own table's cut, and the weights and confidence in use" 
     "/?section=tables&columns=region&cut=under_30.would_buy.capital&confidence=99"
       + "&targets=18.30.23.29.34.24.20.16.6&weights={weights}"
   )
-  rows = download(tab, "Download tables")[1..]
+  rows = csv_rows(download(tab, "Download tables"))[1..]
   expect rows.size == 47 * 6
   for row in rows {
     cut = match row[0] {
@@ -96,7 +87,7 @@ test "each line has its own table's cut, and the weights and confidence in use" 
 
 test "the download has the page's margins, counts and marks, in order" with test_tabs {
   tab = open_tab("/?section=tables&confidence=90&columns={each("region", "snacks")}")
-  rows = download(tab, "Download tables")[1..]
+  rows = csv_rows(download(tab, "Download tables"))[1..]
   expect rows.map(row => row[6]) == tab.texts(css(".margin")).map(it => it.replace("±", ""))
   expect rows.map(row => row[7]) == tab.texts(css(".count")).map(it => copy it.cut(' ').0)
   expect rows.count(row => row[12] == "not tested") == tab.count(css(".shaded"))
@@ -117,28 +108,24 @@ test "a combined row is downloaded after its question's answers, and changes no 
 }
 
 test "tables.csv has a combined row that counts people once, with its own arrows" with test_tabs {
-  tab = open_tab("/?section=tables&columns=snacks&cut=action.comedy")
-  tab.click("Download tables")
-  file = tab.downloads()[0]
+  file = download(open_tab("/?section=tables&columns=snacks&cut=action.comedy"), "Download tables")
   expect file.name == "tables.csv"
-  for line in [
-    "Films,Action or Comedy,Snacks,Total,,78.2,3.1,853,1170,748,30,0,,Everyone,Customer records,95",
+  expect csv_lines(file).has(
+    "Films,Action or Comedy,Snacks,Total,,78.2,3.1,853,1170,748,30,0,,Everyone,Customer records,95"
+  )
+  expect csv_lines(file).has(
     "Films,Action or Comedy,Snacks,Tea or coffee,,70.5,6.4,230,337,218,6,0,lower,"
-      + "Everyone,Customer records,95",
-  ] {
-    expect file.text().contains("\r\n{line}\r\n")
-  }
+      + "Everyone,Customer records,95"
+  )
 }
 
 test "respondents.csv has its headings, and then each person's weight and form" with test_tabs {
-  tab = open_tab("/?section=respondents&cut=weekly.islands")
-  tab.click("Download 1 person")
-  file = tab.downloads()[0]
+  file = download(open_tab("/?section=respondents&cut=weekly.islands"), "Download 1 person")
   expect file.name == "respondents.csv"
-  expect file.text()
-    == "\u{feff}Respondent,Weight,Age,Monthly pass,Why no pass,Booking,Using the app,Films,Snacks,"
-      + "Visits,Last visit,One change,Region,Income\r\n"
-      + `339,4.2340,18–29,Yes,Not asked,In the app,Fairly easy,"Action, Horror",`
-      + `"Popcorn, Wine or beer",Most weeks,Fair,Skipped,Islands,"£25,000–£49,999"`
-      + "\r\n"
+  expect csv_lines(file) == [
+    "\u{feff}Respondent,Weight,Age,Monthly pass,Why no pass,Booking,Using the app,Films,Snacks,"
+      + "Visits,Last visit,One change,Region,Income",
+    `339,4.2340,18–29,Yes,Not asked,In the app,Fairly easy,"Action, Horror",`
+      + `"Popcorn, Wine or beer",Most weeks,Fair,Skipped,Islands,"£25,000–£49,999"`,
+  ]
 }

@@ -1,9 +1,8 @@
 // No claim says what the page passes to the rules. So these tests take the weights from a download
 // of the whole sample, and work out from the ticks alone what each cut ought to show.
-import csv
 import test_tabs { BrowserTab, css, open_tab }
 import ./by_hand { percent_by_hand }
-import ./reading { on_card, pick }
+import ./reading { csv_rows, download, on_card, pick }
 import ./rules/person { Person }
 
 with test_tabs
@@ -27,17 +26,15 @@ fn is_picked(form: Person, answers: [Answer]) -> Bool {
 }
 
 // Each person's number and weight, from a download of the people in the cut.
-fn download_weights(tab: BrowserTab) -> List<(Text, Text)> {
-  tab.click(css("button", showing: "Download"))
-  file = tab.downloads().last() else panic("there's a download")
-  csv.rows(file.text(), ',')[1..].map(row => (row[0], row[1]))
+fn saved_weights(tab: BrowserTab) -> List<(Text, Text)> {
+  csv_rows(download(tab, css("button", showing: "Download")))[1..].map(row => (row[0], row[1]))
 }
 
 test "everyone keeps their weight in each cut, whether it's clicked or loaded from a link" {
   set_time_limit(120s)
   forms = invention.survey()
   tab = open_tab("/?section=respondents&{each(weightings)}")
-  whole = download_weights(tab)
+  whole = saved_weights(tab)
   expect whole.map(row => row.0) == forms.map(form => "{form.id}")
   answers = each(cuts)
   kept = forms.filter(form => is_picked(form, answers)).map(form => whole[form.id - 1])
@@ -45,28 +42,28 @@ test "everyone keeps their weight in each cut, whether it's clicked or loaded fr
   for answer in answers { pick(tab, answer) }
 
   tab.click("Respondents")
-  expect download_weights(tab) == kept
+  expect saved_weights(tab) == kept
   expect tab.texts(css(".weight"))[..10] == kept[..10].map(row => row.1)
   tab.reload()
-  expect download_weights(tab) == kept
+  expect saved_weights(tab) == kept
   tab.click("Show everyone")
-  expect download_weights(tab) == whole
+  expect saved_weights(tab) == whole
 }
 
 test "raking again during a cut gives the weights that it would without one" {
   set_time_limit(120s)
-  whole = download_weights(open_tab("/?section=respondents&targets=18.30.23.29.34.24.20.16.6"))
+  whole = saved_weights(open_tab("/?section=respondents&targets=18.30.23.29.34.24.20.16.6"))
   tab = open_tab("/?section=weighting&cut=comedy")
   tab.type("18–29", "18")
   tab.type("60+", "29")
   tab.click("Rake again")
   tab.click("Respondents")
   fans = invention.survey().filter(form => form.ticks.has(:comedy))
-  expect download_weights(tab) == fans.map(form => whole[form.id - 1])
+  expect saved_weights(tab) == fans.map(form => whole[form.id - 1])
 }
 
 fn weighted_forms(weighting: Str) -> List<Person> {
-  whole = download_weights(open_tab("/?section=respondents&{weighting}"))
+  whole = saved_weights(open_tab("/?section=respondents&{weighting}"))
   invention.survey().map(form => {
     weight = whole[form.id - 1].1.replace(".", "").to_int() else panic("a weight is a number")
     Person { ..form, weight }
