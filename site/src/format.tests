@@ -4,13 +4,13 @@ import ./reading { csv_lines, csv_rows, download, in_cell, on_card, on_row }
 
 test "a card and a table round an exact half up" with test_tabs {
   tab = open_tab("/?weights=off&cut=from_30.valleys")
-  shares = [Answer.comedy, :drama, :family, :documentary].map(answer => on_row(tab, answer)[0])
+  shares = [Answer.comedy, :drama, :family, :documentary].map(answer => on_row(tab, answer).share)
   expect shares == ["58%", "48%", "43%", "13%"]
   tab.click("Tables")
-  expect in_cell(tab, :comedy, 2)[0] == "58%"
+  expect in_cell(tab, :comedy, 2).share == "58%"
   tab.visit("/?weights=off&cut=from_60.excellent")
   expect on_card(tab, :doubts, ".base strong") == ["Base: 160 answered"]
-  expect (on_row(tab, :too_few_visits)[0], on_row(tab, :too_few_visits)[2]) == ("58%", "92")
+  expect (on_row(tab, :too_few_visits).share, on_row(tab, :too_few_visits).count) == ("58%", "92")
 }
 
 test "Figures rounds an exact half up" with test_tabs {

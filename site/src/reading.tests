@@ -7,11 +7,30 @@ pub fn on_card(tab: BrowserTab, question: Question, part: Str) -> List<Text> {
   tab.texts(css("#question-{question.name} {part}"))
 }
 
-// An answer's share, margin, count and mark.
-pub fn on_row(tab: BrowserTab, answer: Answer) -> List<Text> {
-  ["share", "margin", "count", "mark"].flat_map(
-    part => tab.texts(css("#answer-{answer.name} .{part}"))
-  )
+// The text in each part of a card's row.
+pub data ShownRow { label: Text, share: Text, margin: Text, count: Text, mark: Text = "" }
+
+pub fn on_row(tab: BrowserTab, answer: Answer) -> ShownRow {
+  read_row(tab, "#answer-{answer.name}")
+}
+
+pub fn on_combined_row(tab: BrowserTab, question: Question) -> ShownRow {
+  read_row(tab, "#question-{question.name} .combined")
+}
+
+fn read_row(tab: BrowserTab, row: Str) -> ShownRow {
+  ShownRow {
+    label: only_text(tab, "{row} .label"),
+    share: only_text(tab, "{row} .share"),
+    margin: only_text(tab, "{row} .margin"),
+    count: only_text(tab, "{row} .count"),
+    mark: only_text(tab, "{row} .mark"),
+  }
+}
+
+fn only_text(tab: BrowserTab, selector: Str) -> Text {
+  [text] = tab.texts(css(selector)) else panic("the page should have just one {selector}")
+  text
 }
 
 pub fn pick(tab: BrowserTab, answer: Answer) { tab.click(css("#answer-{answer.name}")) }
@@ -27,16 +46,15 @@ pub fn across(tab: BrowserTab, answer: Answer, part: Str) -> List<Text> {
   tab.texts(css("#row-{answer.name} {part}"))
 }
 
-// A cell's share, margin and count. Total is column 0.
-pub fn in_cell(tab: BrowserTab, answer: Answer, column: Int) -> List<Text> {
-  [".share", ".margin", ".count"].map(part => across(tab, answer, part)[column])
-}
+pub data ShownCell { share: Text, margin: Text, count: Text }
 
-// The label, share, margin, count and mark of a card's combined row.
-pub fn on_combined_row(tab: BrowserTab, question: Question) -> List<Text> {
-  ["label", "share", "margin", "count", "mark"].flat_map(
-    part => on_card(tab, question, ".combined .{part}")
-  )
+// Total is column 0.
+pub fn in_cell(tab: BrowserTab, answer: Answer, column: Int) -> ShownCell {
+  ShownCell {
+    share: across(tab, answer, ".share")[column],
+    margin: across(tab, answer, ".margin")[column],
+    count: across(tab, answer, ".count")[column],
+  }
 }
 
 // Clicks a button, and returns the file that it saves.

@@ -1,5 +1,5 @@
 import test_tabs { css, open_tab }
-import ../reading { headcount, on_card, on_combined_row, on_row, on_table, pick }
+import ../reading { ShownRow, headcount, on_card, on_combined_row, on_row, on_table, pick }
 import ../rules/questionnaire { Question }
 
 with test_tabs
@@ -10,11 +10,13 @@ test "a second click on a question adds a row for both answers, and Back takes i
   expect tab.count(css(".combined")) == 0
   pick(tab, :would_buy)
   expect on_card(tab, :pass, ".label") == ["Yes", "Maybe", "No", "Yes or Maybe"]
-  expect on_combined_row(tab, :pass) == ["Yes or Maybe", "66%", "±3.5", "620", ""]
+  expect on_combined_row(tab, :pass)
+    == ShownRow { label: "Yes or Maybe", share: "66%", margin: "±3.5", count: "620" }
   expect on_card(tab, :pass, ".base strong") == ["Base: 1,165 answered"]
   expect tab.count(css(".combined")) == 1
   tab.click("Raw")
-  expect on_combined_row(tab, :pass) == ["Yes or Maybe", "53%", "±2.9", "620", ""]
+  expect on_combined_row(tab, :pass)
+    == ShownRow { label: "Yes or Maybe", share: "53%", margin: "±2.9", count: "620" }
   tab.back()
   tab.back()
   expect tab.count(css(".combined")) == 0
@@ -30,40 +32,59 @@ test "a combined row can't be clicked" {
 
 test "a combined row is for the card's group, and is marked only if that's large enough" {
   tab = open_tab("/?cut=would_buy.might_buy.from_60")
-  expect on_combined_row(tab, :pass) == ["Yes or Maybe", "33%", "±4.3", "176", "▼ vs 74%"]
+  expect on_combined_row(tab, :pass) == ShownRow {
+    label: "Yes or Maybe",
+    share: "33%",
+    margin: "±4.3",
+    count: "176",
+    mark: "▼ vs 74%",
+  }
+
   pick(tab, :from_60)
   pick(tab, :islands)
-  expect on_combined_row(tab, :pass) == ["Yes or Maybe", "51%", "±17.4", "15", ""]
+  expect on_combined_row(tab, :pass)
+    == ShownRow { label: "Yes or Maybe", share: "51%", margin: "±17.4", count: "15" }
   expect on_card(tab, :pass, ".base li") == ["Base: 41 answered (effective 28)"]
 }
 
 test "two answers with no mark can have one together" {
   tab = open_tab("/?cut=excellent.good.would_buy")
-  expect (on_row(tab, :excellent)[0], on_row(tab, :excellent)[3]) == ("26%", "")
-  expect (on_row(tab, :good)[0], on_row(tab, :good)[3]) == ("35%", "")
-  expect on_combined_row(tab, :rating) == ["Excellent or Good", "61%", "±6.4", "234", "▼ vs 70%"]
+  expect (on_row(tab, :excellent).share, on_row(tab, :excellent).mark) == ("26%", "")
+  expect (on_row(tab, :good).share, on_row(tab, :good).mark) == ("35%", "")
+  expect on_combined_row(tab, :rating) == ShownRow {
+    label: "Excellent or Good",
+    share: "61%",
+    margin: "±6.4",
+    count: "234",
+    mark: "▼ vs 70%",
+  }
+
   expect tab.count(css(".finding")) > 0
   expect not tab.texts(css(".finding .label")).has("Excellent or Good")
 }
 
 test "a combined row is fixed when the weighting sets its answers" {
   tab = open_tab("/?cut=under_30.from_30")
-  expect on_combined_row(tab, :age) == ["18–29 or 30–44", "58%", "fixed", "347", ""]
+  expect on_combined_row(tab, :age)
+    == ShownRow { label: "18–29 or 30–44", share: "58%", margin: "fixed", count: "347" }
   tab.click("Raw")
-  expect on_combined_row(tab, :age) == ["18–29 or 30–44", "29%", "±2.6", "347", ""]
+  expect on_combined_row(tab, :age)
+    == ShownRow { label: "18–29 or 30–44", share: "29%", margin: "±2.6", count: "347" }
 }
 
 test "all of a question's answers make its whole base" {
   expect on_combined_row(open_tab("/?cut=would_buy.might_buy.would_not_buy"), :pass)
-    == ["Yes or Maybe or No", "100%", "±0.5", "1,165", ""]
+    == ShownRow { label: "Yes or Maybe or No", share: "100%", margin: "±0.5", count: "1,165" }
 }
 
 test "a follow-up's combined row has that question's base, and dashes if it's empty" {
   tab = open_tab("/?cut=very_easy.fairly_easy")
-  expect on_combined_row(tab, :app) == ["Very easy or Fairly easy", "82%", "±5.2", "251", ""]
+  expect on_combined_row(tab, :app)
+    == ShownRow { label: "Very easy or Fairly easy", share: "82%", margin: "±5.2", count: "251" }
   expect on_card(tab, :app, ".base strong") == ["Base: 321 answered"]
   pick(tab, :by_phone)
-  expect on_combined_row(tab, :app) == ["Very easy or Fairly easy", "–", "–", "0", ""]
+  expect on_combined_row(tab, :app)
+    == ShownRow { label: "Very easy or Fairly easy", share: "–", margin: "–", count: "0" }
 }
 
 test "on a phone a combined row can all be read, on its card, under Figures and in its table" {
@@ -96,7 +117,8 @@ test "on a phone a combined row can all be read, on its card, under Figures and 
 test "where several answers are allowed, a combined row counts people once, and says so" {
   // Added up, Action and Comedy would be 106%, and 1,103 people.
   tab = open_tab("/?cut=action.comedy")
-  expect on_combined_row(tab, :films) == ["Action or Comedy", "78%", "±3.1", "853", ""]
+  expect on_combined_row(tab, :films)
+    == ShownRow { label: "Action or Comedy", share: "78%", margin: "±3.1", count: "853" }
   expect headcount(tab).starts_with("853 people")
   note = "The combined row counts each person once, even if they gave several of its answers."
   expect on_card(tab, :films, ".overlap") == [note]

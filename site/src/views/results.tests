@@ -1,5 +1,5 @@
 import test_tabs { css, open_tab }
-import ../reading { headcount, on_card, on_row, pick }
+import ../reading { ShownRow, headcount, on_card, on_row, pick }
 import ../rules/questionnaire { Question }
 
 with test_tabs
@@ -122,12 +122,14 @@ test "people put off by the price are compared with those put off by something e
   tab = open_tab("/")
   pick(tab, :too_dear)
   expect on_card(tab, :age, ".compared") == ["Compared with 381 others who answered."]
-  expect on_row(tab, :under_30) == ["17%", "±11.9", "9", "▲ vs 3%"]
-  expect on_row(tab, :from_60) == ["29%", "±9.7", "85", "▼ vs 43%"]
+  expect on_row(tab, :under_30)
+    == ShownRow { label: "18–29", share: "17%", margin: "±11.9", count: "9", mark: "▲ vs 3%" }
+  expect on_row(tab, :from_60)
+    == ShownRow { label: "60+", share: "29%", margin: "±9.7", count: "85", mark: "▼ vs 43%" }
   expect on_card(tab, :pass, ".share") == ["0%", "0%", "100%"]
   expect on_card(tab, :pass, ".mark") == ["", "", ""]
   tab.click("Raw")
-  expect (on_row(tab, :under_30)[0], on_row(tab, :from_60)[0]) == ("6%", "55%")
+  expect (on_row(tab, :under_30).share, on_row(tab, :from_60).share) == ("6%", "55%")
   expect on_card(tab, :age, ".mark") == ["▲ vs 1%", "", "", "▼ vs 65%"]
 }
 
@@ -147,17 +149,17 @@ test "people who skipped the clicked question aren't among the others" {
 test "each card leaves people out by its own cut" {
   tab = open_tab("/?cut=too_dear.under_25k")
   expect on_card(tab, :income, ".compared") == ["Compared with 305 others who answered."]
-  expect (on_row(tab, :from_25k)[0], on_row(tab, :from_25k)[3]) == ("20%", "▼ vs 40%")
+  expect (on_row(tab, :from_25k).share, on_row(tab, :from_25k).mark) == ("20%", "▼ vs 40%")
   expect on_card(tab, :doubts, ".compared") == ["Compared with 286 others who answered."]
-  expect (on_row(tab, :too_dear)[0], on_row(tab, :too_dear)[3]) == ("48%", "▲ vs 28%")
+  expect (on_row(tab, :too_dear).share, on_row(tab, :too_dear).mark) == ("48%", "▲ vs 28%")
 }
 
 test "a group with nobody left to compare has no marks, and its shares aren't fixed" {
   tab = open_tab("/?cut=very_easy.fairly_easy.fairly_hard.very_hard")
   expect tab.texts(css(".mark")).all(mark => mark.is_empty())
   expect tab.count(css(".answer .others")) == 0
-  expect (on_row(tab, :under_30)[0], on_row(tab, :under_30)[2]) == ("44%", "87")
-  expect on_row(tab, :from_30)[..2] == ["38%", "±6.2"]
+  expect (on_row(tab, :under_30).share, on_row(tab, :under_30).count) == ("44%", "87")
+  expect (on_row(tab, :from_30).share, on_row(tab, :from_30).margin) == ("38%", "±6.2")
   expect tab.count(css(".margin", text: "fixed")) == 0
   tab.click("Figures for Age")
   expect not tab.has_text(css("dialog"), "fixed")
@@ -215,5 +217,5 @@ test "when the only person who was asked skipped it, the card and Figures both s
 
 test "a share that would round to nothing is under 1%, and has its count" {
   tab = open_tab("/?targets=97.1.1.1.1.1.1.1.96")
-  expect (on_row(tab, :by_phone)[0], on_row(tab, :by_phone)[2]) == ("<1%", "88")
+  expect (on_row(tab, :by_phone).share, on_row(tab, :by_phone).count) == ("<1%", "88")
 }

@@ -1,5 +1,5 @@
 import test_tabs { BoundingBox, BrowserTab, css, open_tab }
-import ../reading { across, in_cell, on_table }
+import ../reading { ShownCell, across, in_cell, on_table }
 
 with test_tabs
 
@@ -66,14 +66,17 @@ test "columns that share people have arrows, and no letters" {
     == ["Action", "Comedy", "Drama", "Horror", "Family", "Documentary"]
   expect tab.texts(css(".mark")).all(mark => mark == "▲" or mark == "▼")
   expect marks(tab, :would_buy)[2..5] == ["", "▼", "▲"]
-  expect in_cell(tab, :would_buy, 2)[0] == "42%"
-  expect in_cell(tab, :would_buy, 3) == ["37%", "±5.2", "168 people"]
-  expect in_cell(tab, :would_buy, 4) == ["57%", "±8.3", "88 people"]
+  expect in_cell(tab, :would_buy, 2).share == "42%"
+  expect in_cell(tab, :would_buy, 3)
+    == ShownCell { share: "37%", margin: "±5.2", count: "168 people" }
+  expect in_cell(tab, :would_buy, 4)
+    == ShownCell { share: "57%", margin: "±8.3", count: "88 people" }
 }
 
 test "an arrow is against the rest of the table's cut, and not against everyone else" {
   tab = open_tab("/?section=tables&columns=films&cut=under_30")
-  expect in_cell(tab, :would_buy, 4) == ["71%", "±13.2", "43 people"]
+  expect in_cell(tab, :would_buy, 4)
+    == ShownCell { share: "71%", margin: "±13.2", count: "43 people" }
   expect marks(tab, :would_buy)[4] == ""
   expect untested(tab, :pass) == ["Family", "Documentary"]
 }

@@ -1,5 +1,5 @@
 import test_tabs { css, open_tab, role }
-import ../reading { across, headcount, in_cell, on_card, on_table, pick }
+import ../reading { ShownCell, across, headcount, in_cell, on_card, on_table, pick }
 
 with test_tabs
 
@@ -23,16 +23,18 @@ test "each cell has its share, margin and count, and each column its base" {
   expect across(tab, :would_buy, ".margin") == ["±3.7", "±8.7", "±7.1", "±5.3", "±3.6"]
   expect across(tab, :would_buy, ".count")
     == ["359 people", "85 people", "98 people", "84 people", "92 people"]
-  expect in_cell(tab, :too_dear, 1) == ["75%", "±28.6", "9 people"]
-  expect in_cell(tab, :no_subscriptions, 4) == ["64%", "±5.5", "214 people"]
+  expect in_cell(tab, :too_dear, 1)
+    == ShownCell { share: "75%", margin: "±28.6", count: "9 people" }
+  expect in_cell(tab, :no_subscriptions, 4)
+    == ShownCell { share: "64%", margin: "±5.5", count: "214 people" }
   expect on_table(tab, :doubts, ".base-line td:nth-of-type(2)") == ["12", "11", "1", "124"]
   expect tab.count(css(".scope, .unplaced")) == 0
 }
 
 test "only the weighted Total of all 1,200 has fixed shares" {
   tab = open_tab("/?section=tables&cut={each("", "under_30.north")}")
-  expect in_cell(tab, :capital, 0)[..2] == ["34%", "fixed"]
-  expect in_cell(tab, :capital, 1) == ["44%", "±8.7", "51 people"]
+  expect (in_cell(tab, :capital, 0).share, in_cell(tab, :capital, 0).margin) == ("34%", "fixed")
+  expect in_cell(tab, :capital, 1) == ShownCell { share: "44%", margin: "±8.7", count: "51 people" }
   expect tab.count(css(".margin", text: "fixed")) == 5
   tab.visit("/?section=tables&{each("weights=off", "cut=horror")}")
   expect tab.count(css(".margin", text: "fixed")) == 0
@@ -45,7 +47,8 @@ test "the columns survive a reload, and Back undoes choosing them" {
   tab.click("Raw")
   tab.reload()
   expect tab.value("Columns by") == "region"
-  expect in_cell(tab, :would_not_buy, 5) == ["63%", "±15.3", "26 people"]
+  expect in_cell(tab, :would_not_buy, 5)
+    == ShownCell { share: "63%", margin: "±15.3", count: "26 people" }
   tab.back()
   tab.back()
   expect tab.value("Columns by") == "age"
@@ -59,7 +62,8 @@ test "unknown columns mean Age" {
 test "a table says how many of Total's base are in no other column" {
   tab = open_tab("/?section=tables&columns=app")
   expect on_table(tab, :pass, ".base td") == ["1,165", "116", "127", "51", "17"]
-  expect in_cell(tab, :would_buy, 1) == ["56%", "±10.0", "57 people"]
+  expect in_cell(tab, :would_buy, 1)
+    == ShownCell { share: "56%", margin: "±10.0", count: "57 people" }
   expect on_table(tab, :pass, ".unplaced") == [
     "Total's base has 854 people in no other column, for not answering “Using the app”: "
       + "846 not asked and 8 skipped.",
@@ -73,7 +77,7 @@ test "a column that nobody was asked has dashes, and counts of zero" {
   expect on_table(tab, :doubts, ".base td") == ["535", "0", "0", "535"]
   expect on_table(tab, :doubts, ".not_asked td")[1] == "359"
   for answer in Question.doubts.answers() {
-    expect in_cell(tab, answer, 1) == ["–", "–", "0 people"]
+    expect in_cell(tab, answer, 1) == ShownCell { share: "–", margin: "–", count: "0 people" }
     expect in_cell(tab, answer, 3) == in_cell(tab, answer, 0)
   }
 }
@@ -88,7 +92,8 @@ test "a table drops the clicks on its own question and on the columns', and says
   expect headcount(tab).starts_with("34 people")
   expect on_table(tab, :pass, ".scope strong") == ["“Age: 18–29”"]
   expect on_table(tab, :pass, ".base td") == ["133", "50", "34", "29", "16", "4"]
-  expect in_cell(tab, :would_buy, 1) == ["68%", "±13.8", "34 people"]
+  expect in_cell(tab, :would_buy, 1)
+    == ShownCell { share: "68%", margin: "±13.8", count: "34 people" }
   expect on_table(tab, :visits, ".scope strong") == ["“Age: 18–29, and Monthly pass: Yes”"]
   expect on_table(tab, :visits, ".base td") == ["82", "33", "19", "18", "10", "2"]
 }
