@@ -27,6 +27,19 @@ pub fn Choice.label(self) -> Text {
   }
 }
 
+// No two rows on a page have the same name, so it's what their ids are made from.
+pub fn Choice.name(self) -> Text {
+  match self {
+    :single(answer) => answer.name
+    :combined(question, _) => "{question.name}-combined"
+  }
+}
+
+pub fn Choice.is_combined(self) -> Bool { self is :combined(_, _) }
+
+// Whether one person could have given two of its answers, so that it isn't the sum of their rows.
+pub fn Choice.can_overlap(self) -> Bool { @is_combined() and @question().kind == :several_answers }
+
 // A row counts people and not ticks, so someone who gave two of its answers is in it once.
 pub fn Choice.is_made_by(self, person: Person) -> Bool {
   claim if self is :single(answer) { result == person.chose(answer) }

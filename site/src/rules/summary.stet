@@ -33,6 +33,8 @@ pub data Summary {
   rows: List<Row>,
 }
 
+pub fn Summary.choices(self) -> List<Choice> { @rows.map(row => row.choice) }
+
 pub fn Summary.shows_everyone(self) -> Bool { @headcount.group == @headcount.total() }
 
 spec fn adds_up(total: Tally, people: [Person]) -> Bool {

@@ -1,7 +1,6 @@
 // One answer, or the clicked ones combined: its share as a bar, its margin as a whisker, and
 // the exact number of people.
 import ../format
-import ../rules/choice { Choice }
 import ../rules/measure { Measure, Precision }
 import ../rules/share { Share }
 import ../rules/summary { Row }
@@ -9,16 +8,18 @@ import ../survey
 import ./steady
 
 pub view AnswerRow(row: Row, measure: Measure) {
+  id: HtmlName = "answer-{row.choice.name()}"
+
   match row.choice {
     :single(answer) => <button
       class="plain answer"
-      id="answer-{answer.name}"
+      id={id}
       aria-pressed={survey.cut.answers.has(answer)}
       on.click={steady.toggle(answer)}
     >
       <Reading row={row} measure={measure}/>
     </button>
-    :combined(question, _) => <div class="answer combined" id="answer-{question.name}-combined">
+    :combined(_, _) => <div class="answer combined" id={id}>
       <Reading row={row} measure={measure}/>
     </div>
   }
@@ -65,15 +66,6 @@ view Bar(share: Share, precision: Precision, others: Share?) {
 
 // How far along the track a share lies, as a percentage.
 fn along(share: F64) -> F64 { (share * 100.0).round_to(1) }
-
-// Where a question takes several answers, its combined row isn't the sum that a reader expects.
-pub view OverlapNote(last_row: read Choice?) {
-  if last_row is some(:combined(question, _)) and question.kind == :several_answers {
-    <p class="note overlap">
-      "The combined row counts each person once, even if they gave several of its answers."
-    </p>
-  }
-}
 
 pub view Legend() {
   <ul class="note legend">

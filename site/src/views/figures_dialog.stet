@@ -8,7 +8,7 @@ import ../rules/reasons { CardReason }
 import ../rules/summary { Response, Row, Summary }
 import ../survey
 import ../wording
-import ./answer_row { OverlapNote }
+import ./overlap_note { OverlapNote }
 
 data Line {
   answer: Text,
@@ -34,7 +34,7 @@ fn line(row: Row, measure: Measure) -> Line {
     other_people: row.others.part.count,
     others: format.decimal_percent(row.others.share()),
     verdict: "{format.arrow(row.verdict)} {row.verdict.label}".trim(),
-    is_combined: row.choice is :combined(_, _),
+    is_combined: row.choice.is_combined(),
   }
 }
 
@@ -79,7 +79,7 @@ pub view FiguresDialog(summary: Summary, reason: CardReason?, on.close) {
           />
         }
       </data_table.Table>
-      <OverlapNote last_row={summary.rows.last()?.choice}/>
+      <OverlapNote choices={summary.choices()}/>
       <div class="note bases">
         // This tells the question's own skipped and not-asked counts from the cut's, above.
         if @sides is not none { <strong>"The base for “{summary.question.topic}”"</strong> }

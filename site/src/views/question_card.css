@@ -6,7 +6,7 @@
 }
 
 header { position: relative; display: grid; gap: 0.2rem }
-header .eyebrow { padding-inline-end: 5rem }
+header :global(.eyebrow) { padding-inline-end: 5rem }
 header button { position: absolute; top: -0.45rem; right: -0.5rem; color: var(--muted-foreground) }
 
 .column-names {
@@ -54,7 +54,7 @@ header button { position: absolute; top: -0.45rem; right: -0.5rem; color: var(--
 
 @media (forced-colors: active) {
   /* Figures gets a border, which would cross the heading on a touch screen. */
-  header h2 { margin-top: 0.6rem }
+  header :global(h2) { margin-top: 0.6rem }
 
   .shaky { --bar: repeating-linear-gradient(135deg, Highlight 0 2px, Canvas 2px 5px) }
 

@@ -1,13 +1,14 @@
 // One question: who was asked it, what they said, and the base that the shares are taken from.
 import icons { Icon }
 import ../rules/estimate { is_large_enough }
-import ../rules/questionnaire { Question, gate }
 import ../rules/reasons { CardReason, card_reason }
 import ../rules/summary { Response, Summary }
 import ../survey
 import ../wording
-import ./answer_row { AnswerRow, OverlapNote }
+import ./answer_row { AnswerRow }
 import ./figures_dialog { FiguresDialog }
+import ./overlap_note { OverlapNote }
+import ./question_title { QuestionTitle }
 
 pub view QuestionCard(summary: Summary) {
   var shows_figures = false
@@ -40,28 +41,13 @@ pub view QuestionCard(summary: Summary) {
         />
       }
     </div>
-    <OverlapNote last_row={summary.rows.last()?.choice}/>
+    <OverlapNote choices={summary.choices()}/>
     <Caveats summary={summary} reason={reason}/>
     <Base response={summary.group}/>
   </section>
   if @shows_figures {
     <FiguresDialog summary={summary} reason={reason} on.close={@shows_figures = false}/>
   }
-}
-
-pub view QuestionTitle(question: Question) {
-  <p class="eyebrow">"Q{Int(question) + 1} · {question.topic}"</p>
-  <h2>{question.wording}</h2>
-  <p class="note instructions">{instructions(question)}</p>
-}
-
-fn instructions(question: Question) -> Text {
-  audience = match gate(question) {
-    some(answer) => "Asked only after “{answer.label}” in Q{Int(answer.question) + 1}."
-    none => "Asked of everyone."
-  }
-
-  if question.kind == :one_answer { audience } else { "{audience} Several answers allowed." }
 }
 
 view Caveats(summary: Summary, reason: CardReason?) {

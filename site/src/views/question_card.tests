@@ -1,5 +1,6 @@
 import test_tabs { css, open_tab }
 import ../reading { headcount, on_card }
+import ../rules/questionnaire { Question }
 
 with test_tabs
 

@@ -9,8 +9,8 @@ import ../rules/mark { Mark, is_tested, mark_cell }
 import ../rules/questionnaire { Answer, Question }
 import ../rules/summary { Response }
 import ../survey
-import ./answer_row { OverlapNote }
-import ./question_card { QuestionTitle }
+import ./overlap_note { OverlapNote }
+import ./question_title { QuestionTitle }
 
 data Line { label: Text, part: BasePart? = none }
 
@@ -71,7 +71,7 @@ pub view TableCard(crosstab: Crosstab) {
         }
       }
     </data_table.Table>
-    <OverlapNote last_row={crosstab.choices.last()}/>
+    <OverlapNote choices={crosstab.choices}/>
     <UnplacedNote crosstab={crosstab}/>
   </section>
 }
@@ -96,9 +96,8 @@ view ColumnHeading(answer: Answer, was_tested: Bool) {
 view AnswerLine(crosstab: Crosstab, row: Int) {
   question = crosstab.question
   choice = crosstab.choices[row]
-  name = if choice is :single(answer) { copy answer.name } else { "{question.name}-combined" }
 
-  <tr id="row-{name}" class.combined={choice is :combined(_, _)}>
+  <tr id="row-{choice.name()}" class.combined={choice.is_combined()}>
     <th scope="row">{choice.label()}</th>
     <Cell question={question} breakdown={crosstab.total} row={row} mark={none}/>
     for column in crosstab.columns {
