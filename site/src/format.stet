@@ -1,5 +1,5 @@
 // How figures, replies and marks are written, on the page and in its downloads.
-import ./rules/cut { Cut, Headcount }
+import ./rules/cut { Cut, SplitCounts }
 import ./rules/estimate { Estimate, Verdict }
 import ./rules/measure { Precision }
 import ./rules/person { Person, in_people }
@@ -83,7 +83,7 @@ pub fn reply(person: Person, question: Question) -> Text {
 }
 
 // Where a cut puts every respondent, or none if they're all on one side or the other.
-pub fn sides(cut: Cut, count: Headcount) -> Text? {
+pub fn sides(cut: Cut, count: SplitCounts) -> Text? {
   claim (result is none) == (count.not_asked + count.skipped == 0)
 
   if count.left_out() == 0 { return none }

@@ -35,7 +35,7 @@ fn only_text(tab: BrowserTab, selector: Str) -> Text {
 
 pub fn pick(tab: BrowserTab, answer: Answer) { tab.click(css("#answer-{answer.name}")) }
 
-pub fn headcount(tab: BrowserTab) -> Text { tab.texts(css(".headcount")).join("") }
+pub fn pinned_count(tab: BrowserTab) -> Text { tab.texts(css(".headcount")).join("") }
 
 pub fn on_table(tab: BrowserTab, question: Question, part: Str) -> List<Text> {
   tab.texts(css("#table-{question.name} {part}"))

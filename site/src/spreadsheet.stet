@@ -7,7 +7,7 @@ import ./rules/mark { Mark, mark_cell }
 import ./rules/measure { Measure, Yardstick }
 import ./rules/person { Person }
 import ./rules/questionnaire { Question }
-import ./rules/summary { Response }
+import ./rules/summary { Turnout }
 import ./rules/targets { Targets, customer_records, weighting_questions }
 
 // This has all that it takes to check the page's figures.
@@ -54,9 +54,9 @@ pub fn tables_csv(crosstabs: [Crosstab], yardstick: Yardstick) -> Text {
           cell.column,
           cell.letter,
         ]
-        response = cell.breakdown.response
-        measure = yardstick.measure(cell.breakdown.rows[row], question, response)
-        writer.write_row(place + numbers(measure, response) + [cell.mark] + settings)
+        turnout = cell.breakdown.turnout
+        measure = yardstick.measure(cell.breakdown.rows[row], question, turnout)
+        writer.write_row(place + numbers(measure, turnout) + [cell.mark] + settings)
       }
     }
   }
@@ -76,15 +76,15 @@ fn cells_in_row(crosstab: Crosstab, row: Int, confidence: Confidence) -> List<Ce
 }
 
 // Everything from Share to Not asked.
-fn numbers(measure: Measure, response: Response) -> List<Text> {
+fn numbers(measure: Measure, turnout: Turnout) -> List<Text> {
   [
     format.csv_percent(measure.share),
     format.csv_margin(measure.precision),
     "{measure.count}",
-    "{response.base.count}",
-    "{response.base.effective_count()}",
-    "{response.skipped}",
-    "{response.not_asked}",
+    "{turnout.base.count}",
+    "{turnout.base.effective_count()}",
+    "{turnout.skipped}",
+    "{turnout.not_asked}",
   ]
 }
 

@@ -21,24 +21,28 @@ pub live confidence = @chosen.confidence
 pub live targets = @chosen.targets
 pub live columns_by = @chosen.columns_by
 
-pub live respondents = invention.survey()
+pub live unweighted_sample = invention.survey()
 
 // The whole sample is raked, and the cut has no part in it, so filtering can't change a weight.
-pub live raked = rake(@respondents, @targets)
+pub live raked = rake(@unweighted_sample, @targets)
   else panic("every age replied from every region, so any targets can be met")
 
-pub live people = if @is_weighted { @raked.people } else { @respondents }
+// The sample with the weights in use, which are all 1 if the reader has chosen Raw.
+pub live sample_in_use = if @is_weighted { @raked.people } else { @unweighted_sample }
 
-pub live everyone = tally(@people, _ => true)
-live split = @cut.split(@people)
-pub live headcount = @split.headcount()
+pub live everyone = tally(@sample_in_use, _ => true)
+live split = @cut.split(@sample_in_use)
+pub live split_counts = @split.counts()
 pub live members = @split.group
 pub live group = tally(@members, _ => true)
-pub live summaries = Question.all.map(question => summarize(@people, @cut, question, @confidence))
-pub live crosstabs = tabulate(@people, @cut, @columns_by)
+
+pub live summaries =
+  Question.all.map(question => summarize(@sample_in_use, @cut, question, @confidence))
+
+pub live crosstabs = tabulate(@sample_in_use, @cut, @columns_by)
 
 pub live yardstick = Yardstick {
-  sample_size: @respondents.size,
+  sample_size: @unweighted_sample.size,
   targets: if @is_weighted { some(@targets) } else { none },
   confidence: @confidence,
 }

@@ -1,5 +1,5 @@
 // The sentence for each of the reasons in rules/reasons.stet.
-import ./rules/cut { Headcount }
+import ./rules/cut { SplitCounts }
 import ./rules/estimate { least_effective_count }
 import ./rules/reasons { CardReason, FindingsReason }
 import ./rules/tally { Tally }
@@ -30,9 +30,9 @@ pub fn under_figures(reason: CardReason?) -> Text? {
   if (try reason).is_under_figures { on_card(reason) } else { none }
 }
 
-pub fn in_findings(reason: FindingsReason, group: Tally, headcount: Headcount) -> Text {
+pub fn in_findings(reason: FindingsReason, group: Tally, split_counts: SplitCounts) -> Text {
   // Those who are left out are outside the group too, and there may be plenty of them.
-  other_side = if headcount.left_out() == 0 { "outside it" } else { "among everyone else" }
+  other_side = if split_counts.left_out() == 0 { "outside it" } else { "among everyone else" }
   match reason {
     :no_clear_gap => "No clear difference can be shown."
     :nobody => "Nobody gave all of these answers. Try taking one away."

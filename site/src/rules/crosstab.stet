@@ -6,14 +6,14 @@ import ./estimate { Confidence, Proportion }
 import ./person { Person }
 import ./questionnaire { Answer, Question, answers_are_distinct }
 import ./summary {
-  Response, Summary, answerers, is_proportion_of, is_response_of, proportion, response, summarize,
+  Summary, Turnout, answerers, is_proportion_of, is_turnout_of, proportion, summarize, turnout,
 }
 
 part crosstab_proofs
 
 // What some people said to a question, with a row for each of a table's choices, in order.
-pub type Breakdown { pub readonly response: Response, pub readonly rows: List<Proportion> }
-  claim every row in @rows { row.base == @response.base }
+pub type Breakdown { pub readonly turnout: Turnout, pub readonly rows: List<Proportion> }
+  claim every row in @rows { row.base == @turnout.base }
 
 spec fn is_breakdown_of(
   found: Breakdown,
@@ -21,7 +21,7 @@ spec fn is_breakdown_of(
   question: Question,
   choices: [Choice],
 ) -> Bool {
-  is_response_of(found.response, people, question)
+  is_turnout_of(found.turnout, people, question)
     and found.rows.size == choices.size
     and every at in 0..choices.size { is_proportion_of(found.rows[at], people, choices[at]) }
 }
@@ -30,9 +30,9 @@ fn breakdown(people: [Person], question: Question, choices: [Choice]) -> Breakdo
   proved require every choice in choices { choice.belongs_to(question) }
   claim is_breakdown_of(result, people, question, choices)
 
-  found = response(people, question)
+  found = turnout(people, question)
   rows = choices.map(choice => proportion(people, choice, found.base))
-  Breakdown { response: found, rows }
+  Breakdown { turnout: found, rows }
 }
 
 // The people in a table's cut who gave one answer to the column question. If that takes several

@@ -1,7 +1,7 @@
 import ./samples { alike }
 
 fn bases(found: Crosstab) -> List<Int> {
-  found.columns.map(column => column.group.response.base.count)
+  found.columns.map(column => column.group.turnout.base.count)
 }
 
 test "Total keeps those who didn't answer the column question, and counts the ones in its base" {
@@ -12,7 +12,7 @@ test "Total keeps those who didn't answer the column question, and counts the on
     + alike(16, [:by_app])
     + alike(32, [])
   found = crosstab(people, Cut {}, :rating, :app)
-  expect found.total.response.base.count == 15
+  expect found.total.turnout.base.count == 15
   expect bases(found) == [1, 0, 0, 0]
   expect found.unplaced == Unplaced { not_asked: 12, skipped: 2 }
 }
@@ -28,11 +28,11 @@ test "a table is cut by neither its own question nor the column question" {
 
 test "someone who gave several answers is in each of their columns, and in Total once" {
   found = crosstab(alike(3, [:good, :action, :drama]), Cut {}, :rating, :films)
-  expect found.total.response.base.count == 3
+  expect found.total.turnout.base.count == 3
   expect bases(found) == [3, 0, 3, 0, 0, 0]
 }
 
-fn on_results(people: [Person], cut: Cut, question: Question) -> (Response, List<Proportion>) {
+fn on_results(people: [Person], cut: Cut, question: Question) -> (Turnout, List<Proportion>) {
   card = summarize(people, cut, question, :usual)
   (card.group, card.rows.map(row => row.group))
 }
@@ -50,9 +50,9 @@ test "every column has the figures that Results gives for its people" (
 
   on_card = clicked.without(columns_by)
   for found in tabulate(people, clicked, columns_by) {
-    expect (found.total.response, found.total.rows) == on_results(people, on_card, found.question)
+    expect (found.total.turnout, found.total.rows) == on_results(people, on_card, found.question)
     for column in found.columns {
-      expect (column.group.response, column.group.rows)
+      expect (column.group.turnout, column.group.rows)
         == on_results(people, on_card.toggled(column.answer), found.question)
     }
   }

@@ -2,7 +2,7 @@
 part of crosstab
 
 spec fn agrees_with(found: Breakdown, card: Summary) -> Bool {
-  found.response == card.group and found.rows == card.rows.map(row => row.group)
+  found.turnout == card.group and found.rows == card.rows.map(row => row.group)
 }
 
 // Total has what Results shows for the table's cut alone. The clicks on the table's own question
@@ -88,7 +88,7 @@ proof fn one_more_click_agrees(
 
 proof fn same_people_agree(found: Breakdown, card: Summary, people: [Person], choices: [Choice]) {
   require is_breakdown_of(found, people, card.question, choices)
-  require is_response_of(card.group, people, card.question)
+  require is_turnout_of(card.group, people, card.question)
   require card.rows.map(row => row.choice) == choices
   require every row in card.rows { is_proportion_of(row.group, people, row.choice) }
   claim agrees_with(found, card)

@@ -203,14 +203,14 @@ pub proof fn sides_ignore_blanks(cut: Cut, people: [Person]) {
 }
 
 // How many people are in each part of a split, unweighted.
-pub data Headcount { group: Int, others: Int, not_asked: Int, skipped: Int }
+pub data SplitCounts { group: Int, others: Int, not_asked: Int, skipped: Int }
 
-pub fn Headcount.left_out(self) -> Int { @not_asked + @skipped }
+pub fn SplitCounts.left_out(self) -> Int { @not_asked + @skipped }
 
-pub fn Headcount.total(self) -> Int { @group + @others + @left_out() }
+pub fn SplitCounts.total(self) -> Int { @group + @others + @left_out() }
 
-pub fn Split.headcount(self) -> Headcount {
-  Headcount {
+pub fn Split.counts(self) -> SplitCounts {
+  SplitCounts {
     group: @group.size,
     others: @others.size,
     not_asked: @not_asked.size,

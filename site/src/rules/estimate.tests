@@ -77,9 +77,9 @@ test "an interval holds its share, and a smaller sample never has a narrower one
 }
 
 // One side of a comparison, where the buyers have one weight and the rest have another.
-type Headcount = Int where 0 <= it <= 150
+type SideCount = Int where 0 <= it <= 150
 type Multiple = Int where 1 <= it <= 5
-data Side { buyers: Headcount, rest: Headcount, buyer_weight: Multiple, rest_weight: Multiple }
+data Side { buyers: SideCount, rest: SideCount, buyer_weight: Multiple, rest_weight: Multiple }
 
 fn Side.proportion(self) -> Proportion {
   buyers_among(

@@ -11,7 +11,7 @@ spec fn Mark.has_letter_of(self, column: Column) -> Bool {
   self is :letters(above) and above.has(column.answer)
 }
 
-spec fn has_thirty(found: Breakdown) -> Bool { found.response.base.effective_count() >= 30 }
+spec fn has_thirty(found: Breakdown) -> Bool { found.turnout.base.effective_count() >= 30 }
 
 // Whether the column is large enough to test, and so is something that it can be compared with.
 pub fn is_tested(crosstab: Crosstab, column: Column) -> Bool {
@@ -23,10 +23,10 @@ pub fn is_tested(crosstab: Crosstab, column: Column) -> Bool {
       }
     })
 
-  if not is_large_enough(column.group.response.base) { return false }
-  if column.rest is some(rest) { return is_large_enough(rest.response.base) }
+  if not is_large_enough(column.group.turnout.base) { return false }
+  if column.rest is some(rest) { return is_large_enough(rest.turnout.base) }
   crosstab.columns.any(
-    other => other.answer != column.answer and is_large_enough(other.group.response.base)
+    other => other.answer != column.answer and is_large_enough(other.group.turnout.base)
   )
 }
 

@@ -2,7 +2,7 @@
 import ./estimate { Confidence, Estimate, Proportion }
 import ./questionnaire { Question }
 import ./share { Share }
-import ./summary { Response }
+import ./summary { Turnout }
 import ./targets { Targets, weighting_questions }
 
 // A `fixed` share was set by raking and not estimated, so it has no margin.
@@ -15,12 +15,12 @@ pub data Measure { count: Int, share: Share?, precision: Precision }
 pub data Yardstick { sample_size: Int, targets: Targets?, confidence: Confidence }
 
 // Measures one row of what a group said to a question.
-pub fn Yardstick.measure(self, row: Proportion, question: Question, response: Response) -> Measure {
+pub fn Yardstick.measure(self, row: Proportion, question: Question, turnout: Turnout) -> Measure {
   claim result.count == row.part.count and identical(result.share, row.share())
 
   // Raking sets only the whole sample's ages and regions.
   is_fixed =
-    @targets is not none and weighting_questions.has(question) and response.people() == @sample_size
+    @targets is not none and weighting_questions.has(question) and turnout.people() == @sample_size
   precision: Precision = if is_fixed {
     :fixed
   } else if row.estimate(@confidence) is some(found) {

@@ -1,6 +1,6 @@
 // Why a card has no marks, or a group has no findings. Each list of reasons is in order, and the
 // first that applies is the one given. wording.stet puts them into sentences.
-import ./cut { Cut, Headcount }
+import ./cut { Cut, SplitCounts }
 import ./estimate { is_large_enough }
 import ./person { Person }
 import ./summary { Summary }
@@ -34,7 +34,7 @@ pub fn card_reason(summary: Summary, sample: [Person]) -> CardReason? {
 
   claim (result is some(reason) and reason.is_under_figures)
     == (ours.count == 0
-      or (theirs.count == 0 and summary.headcount.group != summary.headcount.total()))
+      or (theirs.count == 0 and summary.split_counts.group != summary.split_counts.total()))
 
   (group, others) = (summary.group, summary.others)
   if group.base.count == 0 {
@@ -71,7 +71,7 @@ pub fn findings_reason(
   summaries: [Summary],
   cut: Cut,
   group: Tally,
-  headcount: Headcount,
+  split_counts: SplitCounts,
 ) -> FindingsReason {
   // A reader takes "no clear difference" to mean that one was looked for.
   claim (result == :no_clear_gap) == any summary in summaries {
@@ -81,23 +81,23 @@ pub fn findings_reason(
   }
 
   claim match result {
-    :nobody => headcount.group == 0
-    :whole_sample => headcount.others + headcount.not_asked + headcount.skipped == 0
-    :no_others => headcount.others == 0 and headcount.not_asked + headcount.skipped != 0
+    :nobody => split_counts.group == 0
+    :whole_sample => split_counts.others + split_counts.not_asked + split_counts.skipped == 0
+    :no_others => split_counts.others == 0 and split_counts.not_asked + split_counts.skipped != 0
     :small_group => group.effective_count() < 30
     else => true
   }
 
   // A larger sample wouldn't help a group that has nobody to be compared with.
-  claim if headcount.others == 0 { result != :small_group and result != :small_bases }
+  claim if split_counts.others == 0 { result != :small_group and result != :small_bases }
 
   compared = summaries.any(it => {
     it.cut == cut and is_large_enough(it.group.base) and is_large_enough(it.others.base)
   })
 
   if compared { return :no_clear_gap }
-  if headcount.group == 0 { return :nobody }
-  if headcount.group == headcount.total() { return :whole_sample }
-  if headcount.others == 0 { return :no_others }
+  if split_counts.group == 0 { return :nobody }
+  if split_counts.group == split_counts.total() { return :whole_sample }
+  if split_counts.others == 0 { return :no_others }
   if is_large_enough(group) { :small_bases } else { :small_group }
 }

@@ -1,6 +1,6 @@
 // The figures for one question, for the people in a cut and for everyone else.
 import ./choice { Choice, choices_for }
-import ./cut { Cut, Headcount, sides_ignore_blanks }
+import ./cut { Cut, SplitCounts, sides_ignore_blanks }
 import ./estimate { Confidence, Proportion, Verdict, compare, points_the_right_way }
 import ./person { Person }
 import ./questionnaire { Question }
@@ -19,23 +19,24 @@ pub type Row {
   }
   claim points_the_right_way(@verdict, @group, @others)
 
-// What became of each person in a group. Only those who answered are in the question's base.
-pub data Response { base: Tally, skipped: Int, not_asked: Int }
+// How many of a group answered a question, skipped it or weren't asked it. Only those who answered
+// are in its base.
+pub data Turnout { base: Tally, skipped: Int, not_asked: Int }
 
-pub fn Response.people(self) -> Int { @base.count + @skipped + @not_asked }
+pub fn Turnout.people(self) -> Int { @base.count + @skipped + @not_asked }
 
 pub data Summary {
   key question: Question,
   cut: Cut,
-  headcount: Headcount,
-  group: Response,
-  others: Response,
+  split_counts: SplitCounts,
+  group: Turnout,
+  others: Turnout,
   rows: List<Row>,
 }
 
 pub fn Summary.choices(self) -> List<Choice> { @rows.map(row => row.choice) }
 
-pub fn Summary.shows_everyone(self) -> Bool { @headcount.group == @headcount.total() }
+pub fn Summary.shows_everyone(self) -> Bool { @split_counts.group == @split_counts.total() }
 
 spec fn adds_up(total: Tally, people: [Person]) -> Bool {
   total.count == people.size
@@ -52,7 +53,7 @@ pub spec fn is_proportion_of(found: Proportion, people: [Person], choice: Choice
     and adds_up(found.base, answerers(people, choice.question()))
 }
 
-pub spec fn is_response_of(found: Response, people: [Person], question: Question) -> Bool {
+pub spec fn is_turnout_of(found: Turnout, people: [Person], question: Question) -> Bool {
   adds_up(found.base, answerers(people, question))
     and found.skipped == people.count(person => person.outcome(question) == :skipped)
     and found.not_asked == people.count(person => person.outcome(question) == :not_asked)
@@ -60,10 +61,10 @@ pub spec fn is_response_of(found: Response, people: [Person], question: Question
     and found.base.count + found.skipped + found.not_asked == people.size
 }
 
-pub fn response(people: [Person], question: Question) -> Response {
-  claim is_response_of(result, people, question)
+pub fn turnout(people: [Person], question: Question) -> Turnout {
+  claim is_turnout_of(result, people, question)
 
-  Response {
+  Turnout {
     base: tally(people, person => person.outcome(question) == :answered),
     skipped: people.count(person => person.outcome(question) == :skipped),
     not_asked: people.count(person => person.outcome(question) == :not_asked),
@@ -100,8 +101,8 @@ pub fn summarize(
   spec outside =
     people.filter(person => not shown.includes(person) and shown.is_answered_by(person))
   claim result.question == question and result.cut == shown
-  claim is_response_of(result.group, inside, question)
-  claim is_response_of(result.others, outside, question)
+  claim is_turnout_of(result.group, inside, question)
+  claim is_turnout_of(result.others, outside, question)
   claim result.rows.map(row => row.choice) == choices_for(question, clicked)
   claim every row in result.rows {
     is_proportion_of(row.group, inside, row.choice)
@@ -110,11 +111,11 @@ pub fn summarize(
 
   claim every row in result.rows { row.verdict == compare(row.group, row.others, confidence) }
 
-  // The headcount accounts for every person, by the cut's questions and not by this one.
-  claim result.headcount.group == inside.size and result.headcount.others == outside.size
-  claim result.headcount.not_asked == people.count(person => shown.outcome(person) == :not_asked)
-  claim result.headcount.skipped == people.count(person => shown.outcome(person) == :skipped)
-  claim result.headcount.total() == people.size
+  // The split accounts for every person, by the cut's questions and not by this one.
+  claim result.split_counts.group == inside.size and result.split_counts.others == outside.size
+  claim result.split_counts.not_asked == people.count(person => shown.outcome(person) == :not_asked)
+  claim result.split_counts.skipped == people.count(person => shown.outcome(person) == :skipped)
+  claim result.split_counts.total() == people.size
 
   // The page compares the two cuts to tell whether a card is showing the clicked group.
   claim (result.cut == clicked) == every answer in clicked.answers { answer.question != question }
@@ -128,15 +129,15 @@ pub fn summarize(
   split = cut.split(people)
   prove identical(split.group[..], inside)
   prove identical(split.others[..], outside)
-  group = response(split.group, question)
-  others = response(split.others, question)
+  group = turnout(split.group, question)
+  others = turnout(split.others, question)
   rows = choices_for(question, clicked).map(choice => {
     ours = proportion(split.group, choice, group.base)
     theirs = proportion(split.others, choice, others.base)
     Row { choice, group: ours, others: theirs, verdict: compare(ours, theirs, confidence) }
   })
 
-  Summary { question, cut, headcount: split.headcount(), group, others, rows }
+  Summary { question, cut, split_counts: split.counts(), group, others, rows }
 }
 
 // Nobody counts on a card who left a question in its cut blank, since taking them all out of the

@@ -1,6 +1,6 @@
 // The combined row on a card. Figures, Tables and the download have more of their own tests for it.
 import test_tabs { css, open_tab }
-import ../reading { ShownRow, headcount, on_card, on_combined_row, on_row, on_table, pick }
+import ../reading { ShownRow, on_card, on_combined_row, on_row, on_table, pick, pinned_count }
 import ../rules/questionnaire { Question }
 
 with test_tabs
@@ -120,7 +120,7 @@ test "where several answers are allowed, a combined row counts people once, and 
   tab = open_tab("/?cut=action.comedy")
   expect on_combined_row(tab, :films)
     == ShownRow { label: "Action or Comedy", share: "78%", margin: "±3.1", count: "853" }
-  expect headcount(tab).starts_with("853 people")
+  expect pinned_count(tab).starts_with("853 people")
   note = "The combined row counts each person once, even if they gave several of its answers."
   expect on_card(tab, :films, ".overlap") == [note]
   tab.click("Figures for Films")

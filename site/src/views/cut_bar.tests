@@ -1,5 +1,5 @@
 import test_tabs { css, open_tab }
-import ../reading { headcount, on_card, pick }
+import ../reading { on_card, pick, pinned_count }
 
 with test_tabs
 
@@ -7,13 +7,13 @@ test "answers are combined, and taken away again" {
   tab = open_tab("/")
   pick(tab, :under_30)
   pick(tab, :from_30)
-  expect headcount(tab) == "347 people effective 318"
+  expect pinned_count(tab) == "347 people effective 318"
   pick(tab, :north)
-  expect headcount(tab) == "81 people effective 78"
+  expect pinned_count(tab) == "81 people effective 78"
   tab.click("Remove Age: 18–29 or 30–44")
-  expect headcount(tab) == "299 people effective 210"
+  expect pinned_count(tab) == "299 people effective 210"
   pick(tab, :north)
-  expect headcount(tab) == "1,200 people effective 767"
+  expect pinned_count(tab) == "1,200 people effective 767"
 }
 
 test "a cut survives a reload, and Back undoes clearing it" {
@@ -21,9 +21,9 @@ test "a cut survives a reload, and Back undoes clearing it" {
   pick(tab, :under_30)
   tab.reload()
   tab.click("Show everyone")
-  expect headcount(tab) == "1,200 people effective 767"
+  expect pinned_count(tab) == "1,200 people effective 767"
   tab.back()
-  expect headcount(tab) == "137 people effective 130"
+  expect pinned_count(tab) == "137 people effective 130"
 }
 
 test "without weights the pass looks unwanted, the margins narrow and the counts stay" {

@@ -5,7 +5,7 @@ import widgets/dialog
 import ../format
 import ../rules/measure { Measure }
 import ../rules/reasons { CardReason }
-import ../rules/summary { Response, Row, Summary }
+import ../rules/summary { Row, Summary, Turnout }
 import ../survey
 import ../wording
 import ./overlap_note { OverlapNote }
@@ -41,7 +41,7 @@ fn line(row: Row, measure: Measure) -> Line {
 pub view FiguresDialog(summary: Summary, reason: CardReason?, on.close) {
   live is_alone = summary.others.people() == 0
   live has_verdicts = reason?.has_both_bases else true
-  live sides = format.sides(summary.cut, summary.headcount)
+  live sides = format.sides(summary.cut, summary.split_counts)
   live columns = [
     column("answer", "Answer", sortable: false),
     figure_column("people", "People"),
@@ -94,8 +94,8 @@ fn figure_column(field: Str, label: Str, hidden: Bool = false) -> data_table.Col
   column(field, label, sortable: false, hidden: hidden, numeric: true)
 }
 
-fn base_sum(response: Response) -> Text {
-  "{format.people(response.people())} − {response.not_asked.with_commas()} not asked"
-    + " − {response.skipped.with_commas()} skipped = a base of {response.base.count.with_commas()},"
-    + " as precise as {response.base.effective_count().with_commas()} of equal weight."
+fn base_sum(turnout: Turnout) -> Text {
+  "{format.people(turnout.people())} − {turnout.not_asked.with_commas()} not asked"
+    + " − {turnout.skipped.with_commas()} skipped = a base of {turnout.base.count.with_commas()},"
+    + " as precise as {turnout.base.effective_count().with_commas()} of equal weight."
 }

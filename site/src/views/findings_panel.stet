@@ -33,12 +33,12 @@ view Differences() {
   differences = findings.differences(survey.summaries, survey.cut)
 
   <h2>"How they differ from the rest"</h2>
-  if format.sides(survey.cut, survey.headcount) is some(sides) {
+  if format.sides(survey.cut, survey.split_counts) is some(sides) {
     <div class="note sides">{sides}</div>
   }
   if differences.is_empty() {
-    reason = findings_reason(survey.summaries, survey.cut, survey.group, survey.headcount)
-    <p>{wording.in_findings(reason, survey.group, survey.headcount)}</p>
+    reason = findings_reason(survey.summaries, survey.cut, survey.group, survey.split_counts)
+    <p>{wording.in_findings(reason, survey.group, survey.split_counts)}</p>
   }
   for index, found in differences if index < most_shown key found.answer {
     (ours, theirs) = (found.row.group.part.count, found.row.others.part.count)

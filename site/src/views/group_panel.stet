@@ -9,7 +9,7 @@ pub view GroupPanel() {
   (group, everyone) = (survey.group, survey.everyone)
 
   <section class="panel group" aria-label="This group">
-    <Crowd people={survey.people} cut={survey.cut}/>
+    <Crowd people={survey.sample_in_use} cut={survey.cut}/>
     <dl>
       <div>
         <dt class="note">"of the replies"</dt>

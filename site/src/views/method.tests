@@ -1,12 +1,12 @@
 import test_tabs { css, open_tab }
-import ../reading { across, headcount, on_card, on_table }
+import ../reading { across, on_card, on_table, pinned_count }
 
 with test_tabs
 
 test "the examples show what they promise" {
   tab = open_tab("/?section=method&weights=off")
   tab.click("See why 41 islanders are too few")
-  expect headcount(tab) == "41 people effective 28"
+  expect pinned_count(tab) == "41 people effective 28"
   tab.back()
 
   // Nothing in the invented tastes ties comedy to the app.

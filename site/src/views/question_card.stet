@@ -2,7 +2,7 @@
 import icons { Icon }
 import ../rules/estimate { is_large_enough }
 import ../rules/reasons { CardReason, card_reason }
-import ../rules/summary { Response, Summary }
+import ../rules/summary { Summary, Turnout }
 import ../survey
 import ../wording
 import ./answer_row { AnswerRow }
@@ -14,7 +14,7 @@ pub view QuestionCard(summary: Summary) {
   var shows_figures = false
 
   question = summary.question
-  reason = card_reason(summary, survey.people)
+  reason = card_reason(summary, survey.sample_in_use)
 
   <section class="panel question" id="question-{question.name}">
     <header>
@@ -43,7 +43,7 @@ pub view QuestionCard(summary: Summary) {
     </div>
     <OverlapNote choices={summary.choices()}/>
     <Caveats summary={summary} reason={reason}/>
-    <Base response={summary.group}/>
+    <Base turnout={summary.group}/>
   </section>
   if @shows_figures {
     <FiguresDialog summary={summary} reason={reason} on.close={@shows_figures = false}/>
@@ -64,14 +64,14 @@ view Caveats(summary: Summary, reason: CardReason?) {
   </div>
 }
 
-view Base(response: Response) {
-  base = response.base
+view Base(turnout: Turnout) {
+  base = turnout.base
 
   <footer>
     <div class="base-strip" aria-hidden="true">
       <span class="answered" style.flex-grow={base.count}></span>
-      <span class="skipped" style.flex-grow={response.skipped}></span>
-      <span class="not-asked" style.flex-grow={response.not_asked}></span>
+      <span class="skipped" style.flex-grow={turnout.skipped}></span>
+      <span class="not-asked" style.flex-grow={turnout.not_asked}></span>
     </div>
     <ul class="note base">
       <li>
@@ -79,11 +79,11 @@ view Base(response: Response) {
         <strong>"Base: {base.count.with_commas()} answered"</strong>
         " (effective {base.effective_count().with_commas()})"
       </li>
-      if response.skipped > 0 {
-        <li><i class="skipped"></i>"{response.skipped.with_commas()} skipped"</li>
+      if turnout.skipped > 0 {
+        <li><i class="skipped"></i>"{turnout.skipped.with_commas()} skipped"</li>
       }
-      if response.not_asked > 0 {
-        <li><i class="not-asked"></i>"{response.not_asked.with_commas()} not asked"</li>
+      if turnout.not_asked > 0 {
+        <li><i class="not-asked"></i>"{turnout.not_asked.with_commas()} not asked"</li>
       }
     </ul>
   </footer>

@@ -1,5 +1,5 @@
 import test_tabs { css, open_tab }
-import ../reading { headcount, on_card }
+import ../reading { on_card, pinned_count }
 import ../rules/questionnaire { Question }
 
 with test_tabs
@@ -66,7 +66,7 @@ test "when hundreds of others answered, a card blames their effective sample and
 
 test "17 others are too few for a mark, however many were left out" {
   tab = open_tab("/?cut=very_easy.fairly_easy.fairly_hard")
-  expect headcount(tab).starts_with("304 people")
+  expect pinned_count(tab).starts_with("304 people")
   expect tab.texts(css(".mark")).all(mark => mark.is_empty())
   expect on_card(tab, :age, ".caveats p") == [
     "Compared with 17 others who answered.",

@@ -7,12 +7,12 @@ import ../rules/raking { Raking, is_met, weighted_share }
 import ../rules/targets { Target, Targets, weighting_questions }
 import ./crowd { Crowd }
 
-pub view Replay(respondents: [Person], raking: Raking, targets: Targets) {
+pub view Replay(unweighted: [Person], raking: Raking, targets: Targets) {
   var steps_done = 0
   var is_playing = false
 
   live last = raking.steps.size
-  live people: List<Person> = raking.steps.get(@steps_done - 1)?.people else respondents
+  live people: List<Person> = raking.steps.get(@steps_done - 1)?.people else unweighted
 
   task play {
     run while @is_playing

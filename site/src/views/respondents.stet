@@ -75,7 +75,7 @@ pub view Respondents() {
       }
     </DataTable>
   </section>
-  if survey.people.first_where(person => person.id == @opened_id) is some(person) {
+  if survey.sample_in_use.first_where(person => person.id == @opened_id) is some(person) {
     <FilledForm person={person} on.close={@opened_id = none}/>
   }
 }

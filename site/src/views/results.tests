@@ -1,6 +1,6 @@
 // How a cut changes the cards, and who they compare it with.
 import test_tabs { css, open_tab }
-import ../reading { ShownRow, headcount, on_card, on_row, pick }
+import ../reading { ShownRow, on_card, on_row, pick, pinned_count }
 
 with test_tabs
 
@@ -20,7 +20,7 @@ test "41 islanders are enough for marks only until their weights are counted" {
   tab = open_tab("/?cut=islands&weights=off")
   expect on_card(tab, :pass, ".mark") == ["▼ vs 31%", "", "▲ vs 46%"]
   tab.click("Weighted")
-  expect headcount(tab) == "41 people effective 28"
+  expect pinned_count(tab) == "41 people effective 28"
   expect tab.texts(css(".mark")).all(mark => mark.is_empty())
   expect on_card(tab, :pass, ".count") == ["6", "9", "26"]
 }

@@ -7,7 +7,7 @@ import ../rules/crosstab { Breakdown, Crosstab }
 import ../rules/estimate { Verdict }
 import ../rules/mark { Mark, is_tested, mark_cell }
 import ../rules/questionnaire { Answer, Question }
-import ../rules/summary { Response }
+import ../rules/summary { Turnout }
 import ../survey
 import ./overlap_note { OverlapNote }
 import ./question_title { QuestionTitle }
@@ -23,12 +23,12 @@ table BasePart | label: Str {
   not_asked    | "Not asked"
 }
 
-fn BasePart.count(self, response: Response) -> Int {
+fn BasePart.count(self, turnout: Turnout) -> Int {
   match self {
-    :base => response.base.count
-    :effective => response.base.effective_count()
-    :skipped => response.skipped
-    :not_asked => response.not_asked
+    :base => turnout.base.count
+    :effective => turnout.base.effective_count()
+    :skipped => turnout.skipped
+    :not_asked => turnout.not_asked
   }
 }
 
@@ -108,7 +108,7 @@ view AnswerLine(crosstab: Crosstab, row: Int) {
 }
 
 view Cell(question: Question, breakdown: Breakdown, row: Int, mark: Mark?) {
-  measure = survey.yardstick.measure(breakdown.rows[row], question, breakdown.response)
+  measure = survey.yardstick.measure(breakdown.rows[row], question, breakdown.turnout)
 
   <td class.shaded={mark == :not_tested}>
     <span class="share">{format.whole_percent(measure.share)}</span>
@@ -146,8 +146,8 @@ view CellMark(verdict: Verdict, sign: Str, against: Str) {
 view BaseLine(crosstab: Crosstab, part: BasePart) {
   <tr class="base-line {part.name}">
     <th scope="row">{part.label}</th>
-    <td>{part.count(crosstab.total.response).with_commas()}</td>
-    for column in crosstab.columns { <td>{part.count(column.group.response).with_commas()}</td> }
+    <td>{part.count(crosstab.total.turnout).with_commas()}</td>
+    for column in crosstab.columns { <td>{part.count(column.group.turnout).with_commas()}</td> }
   </tr>
 }
 

@@ -1,5 +1,5 @@
 import test_tabs { css, open_tab, role }
-import ../reading { ShownCell, across, headcount, in_cell, on_card, on_table, pick }
+import ../reading { ShownCell, across, in_cell, on_card, on_table, pick, pinned_count }
 
 with test_tabs
 
@@ -89,7 +89,7 @@ test "a table drops the clicks on its own question and on the columns', and says
   pick(tab, :capital)
   tab.click("Tables")
   tab.type("Columns by", "Region")
-  expect headcount(tab).starts_with("34 people")
+  expect pinned_count(tab).starts_with("34 people")
   expect on_table(tab, :pass, ".scope strong") == ["“Age: 18–29”"]
   expect on_table(tab, :pass, ".base td") == ["133", "50", "34", "29", "16", "4"]
   expect in_cell(tab, :would_buy, 1)

@@ -1,5 +1,5 @@
 import test_tabs { BrowserTab, css, open_tab, wait }
-import ../reading { headcount, on_card }
+import ../reading { on_card, pinned_count }
 
 with test_tabs
 
@@ -13,14 +13,14 @@ test "new targets change the shares and margins, leave the counts, and are flagg
   tab = open_tab("/?section=weighting")
   rake_to_older_customers(tab)
   tab.click("Results")
-  expect headcount(tab) == "1,200 people effective 938"
+  expect pinned_count(tab) == "1,200 people effective 938"
   expect on_card(tab, :pass, ".share") == ["37%", "24%", "39%"]
   expect on_card(tab, :pass, ".margin") == ["±3.3", "±2.9", "±3.2"]
   expect on_card(tab, :pass, ".count") == ["359", "261", "545"]
   tab.click("Custom targets")
   tab.click("Restore the records")
   tab.click("Results")
-  expect headcount(tab) == "1,200 people effective 767"
+  expect pinned_count(tab) == "1,200 people effective 767"
   expect not tab.is_visible("Custom targets")
 }
 

@@ -8,7 +8,7 @@ pub view Weighting() {
   <div class="weighting">
     <Replay
       key={survey.targets.percents()}
-      respondents={survey.respondents}
+      unweighted={survey.unweighted_sample}
       raking={survey.raked}
       targets={survey.targets}
     />

@@ -25,7 +25,7 @@ pub view WeightsPanel() {
       </p>
     </div>
     <Cost
-      raw={tally(survey.respondents, _ => true)}
+      raw={tally(survey.unweighted_sample, _ => true)}
       weighted={tally(survey.raked.people, _ => true)}
     />
     <data_table.Table table={@table} label="Weights by region and age" cards={false}>
